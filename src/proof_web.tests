@@ -1,0 +1,39 @@
+import ./sketches { failure, names, route, sketch }
+
+test is_statement {
+  "∀ n. n + 0 = n" => true
+  ""               => false
+  " a"             => false
+  "a\nb"           => false
+  "a\u{1b}[2J"     => false
+}
+
+test "routes share a step that has the same text" {
+  web = sketch("T < A B, T < B C")
+  expect web.goals.size == 4
+  expect web.routes.map(each => names(web, each.steps)) == ["A B", "B C"]
+  expect web.goals[theorem].routes == [0, 1]
+}
+
+test "a route or a step that's repeated is kept once" {
+  web = sketch("T < A B A, T < B A, A!, A!")
+  expect web.routes.map(each => names(web, each.steps)) == ["A B", ""]
+}
+
+test "a route that assumes its own goal is refused, and adds no goals" {
+  web = sketch("T < A T")
+  expect web.routes.is_empty() and web.goals.size == 1
+}
+
+test "failures use up a goal's attempts, until a retry" {
+  var web = sketch("T < A B, A?, B??")
+  expect web.has_attempts_left(web.find("A")) and not web.has_attempts_left(web.find("B"))
+  web.apply(:retried)
+  expect web.has_attempts_left(web.find("B"))
+}
+
+test "an event about an unknown goal is refused" {
+  var web = sketch("")
+  expect web.apply(each(route("X", ["A"]), failure("X"))) fails UnknownGoal { statement: "X" }
+  expect web.goals.size == 1
+}
