@@ -32,3 +32,40 @@ pub fn sketch(text: Str) -> Web {
 pub fn names(web: Web, goals: [Size]) -> Text {
   goals.map(goal => web.goals[goal].statement).join(" ")
 }
+
+// With so few goals, generated routes often share steps and run in circles.
+pub type Name = t | a | b | c | d | e
+
+pub type Stroke =
+  | one(Name, Name)
+  | two(Name, Name, Name)
+  | proof(Name)
+  | fail_once(Name)
+  | use_up(Name)
+
+// Makes a web from generated strokes. Each is about a goal that the web has by then.
+pub fn drawn(strokes: [Stroke]) -> Web {
+  var web = Web.new("t", 2)
+  for stroke in strokes {
+    match stroke {
+      :one(goal, step) => web.apply(route(known(web, goal), [step.name]))
+      :two(goal, first, second) => web.apply(route(known(web, goal), [first.name, second.name]))
+      :proof(goal) => web.apply(route(known(web, goal), []))
+      :fail_once(goal) => web.apply(failure(known(web, goal)))
+      :use_up(goal) => for _ in 0..2 { web.apply(failure(known(web, goal))) }
+    }
+  }
+
+  web
+}
+
+fn known(web: Web, name: Name) -> Text { web.goals[Int(name) % web.goals.size].statement }
+
+// The spec's rule, word for word: a goal is proved when every step of one route is proved without
+// relying on the goal itself. `above` are the goals that this one is wanted for.
+pub fn follows(web: Web, goal: Size, assumed: [Size], above: [Size] = []) -> Bool {
+  if above.has(goal) { return false }
+  assumed.has(goal) or web.routes.any(each => {
+    each.goal == goal and each.steps.all(step => follows(web, step, assumed, above + [goal]))
+  })
+}

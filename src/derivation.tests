@@ -1,0 +1,36 @@
+import ./sketches { Stroke, drawn, follows, names, sketch }
+
+fn proved_in(text: Str) -> Text {
+  web = sketch(text)
+  bases = proofs(web)
+  names(
+    web,
+    List<Size>.filled_by(web.goals.size, goal => goal).filter(goal => bases[goal] is not none),
+  )
+}
+
+test proved_in {
+  ""                                    => ""
+  "T!"                                  => "T"
+  "T < A B, A!"                         => "A"
+  "T < A B, A!, B!"                     => "T A B"
+  "T < A B, T < C D, A!, D!"            => "A D"  // Half of each route isn't a proof.
+  "T < A, A < B, B < T"                 => ""
+  "T < A B, A < B, B < A"               => ""
+  "T < A B, A < B, B < A, A < C, C!"    => "T A B C"
+  "T < A B, A < C, B < C, C??, T??, C!" => "T A B C"
+}
+
+test "agrees with the spec's rule, whatever is given or barred" (
+  strokes: List<Stroke>,
+  drawn_roles: [Role; 6],
+) {
+  web = drawn(strokes)
+  roles = drawn_roles[..web.goals.size]
+  goals = List<Size>.filled_by(web.goals.size, goal => goal)
+  given = goals.filter(goal => roles[goal] is :given)
+  barred = goals.filter(goal => roles[goal] is :barred)
+  expect derive(web, roles).map(basis => basis is not none)
+    == goals.map(goal => follows(web, goal, given, barred))
+  expect proofs(web).map(basis => basis is not none) == goals.map(goal => follows(web, goal, []))
+}
