@@ -1,12 +1,9 @@
-import ./sketches { Stroke, drawn, follows, names, sketch }
+import ./sketches { Stroke, all_goals, drawn, follows, names, sketch }
 
 fn proved_in(text: Str) -> Text {
   web = sketch(text)
   bases = proofs(web)
-  names(
-    web,
-    List<Size>.filled_by(web.goals.size, goal => goal).filter(goal => bases[goal] is not none),
-  )
+  names(web, all_goals(web).filter(goal => bases[goal] is not none))
 }
 
 test proved_in {
@@ -27,7 +24,7 @@ test "agrees with the spec's rule, whatever is given or barred" (
 ) {
   web = drawn(strokes)
   roles = drawn_roles[..web.goals.size]
-  goals = List<Size>.filled_by(web.goals.size, goal => goal)
+  goals = all_goals(web)
   given = goals.filter(goal => roles[goal] is :given)
   barred = goals.filter(goal => roles[goal] is :barred)
   expect derive(web, roles).map(basis => basis is not none)

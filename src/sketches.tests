@@ -69,3 +69,5 @@ pub fn follows(web: Web, goal: Size, assumed: [Size], above: [Size] = []) -> Boo
     each.goal == goal and each.steps.all(step => follows(web, step, assumed, above + [goal]))
   })
 }
+
+pub fn all_goals(web: Web) -> List<Size> { List<Size>.filled_by(web.goals.size, goal => goal) }

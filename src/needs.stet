@@ -1,0 +1,108 @@
+// Works out which routes are still open, and so which goals still matter.
+import graph { Components, Dominators, Graph }
+import ./derivation { Basis, Role }
+import ./proof_web { Route, Web, theorem }
+
+pub type Outlook =
+  | viable
+  | dead      // One of its steps can't be proved by any attempts that are left.
+  | circular  // It could only be finished by relying on its goal, or on one that its goal is for.
+
+pub type Verdict = proved | open | blocked
+
+pub type Needs {
+  pub readonly proofs: List<Basis?>,
+  // Which goals would be proved if every attempt that's left succeeded.
+  pub readonly is_possible: List<Bool>,
+  pub readonly outlooks: List<Outlook>,
+  pub readonly is_needed: List<Bool>,
+}
+
+pub fn Needs.of(web: Web) -> Needs {
+  proofs = derivation.proofs(web)
+  roles = List<Role>.filled_by(web.goals.size, goal => {
+    if proofs[goal] is not none or web.has_attempts_left(goal) { :given } else { :derivable }
+  })
+
+  is_possible = derivation.derive(web, roles).map(basis => basis is not none)
+  is_dead = web.routes.map(route => route.steps.any(step => not is_possible[step]))
+  circles = Circles.of(unproved_steps(web, proofs, id => not is_dead[id]), roles)
+  outlooks = List<Outlook>.filled_by(web.routes.size, id => {
+    if is_dead[id] { :dead } else if circles.has(web, web.routes[id]) { :circular } else { :viable }
+  })
+
+  is_needed = if is_possible[theorem] {
+    needed_goals(web, proofs, outlooks)
+  } else {
+    List.filled(web.goals.size, false)
+  }
+
+  Needs { proofs, is_possible, outlooks, is_needed }
+}
+
+pub fn Needs.is_proved(self, goal: Size) -> Bool { @proofs[goal] is not none }
+
+pub fn Needs.is_open(self, web: Web, route: Size) -> Bool {
+  @is_needed[web.routes[route].goal] and @outlooks[route] is :viable
+}
+
+pub fn Needs.verdict(self) -> Verdict {
+  if @is_proved(theorem) { :proved } else if @is_needed[theorem] { :open } else { :blocked }
+}
+
+// Marks the unproved goals that viable routes lead to from the theorem.
+fn needed_goals(web: Web, proofs: [Basis?], outlooks: [Outlook]) -> List<Bool> {
+  var is_needed = List.filled(web.goals.size, false), pending: List<Size> = [theorem]
+  while pending.pop() is some(goal) {
+    if is_needed[goal] or proofs[goal] is not none { continue }
+    is_needed[goal] = true
+    for id in web.goals[goal].routes {
+      if outlooks[id] is :viable { pending.extend(web.routes[id].steps) }
+    }
+  }
+
+  is_needed
+}
+
+// Returns a graph that leads from each unproved goal to the unproved steps of the chosen routes.
+pub fn unproved_steps(web: Web, proofs: [Basis?], is_chosen: fn(Size) -> Bool) -> Graph {
+  Graph.filled_by(web.goals.size, (edit edges, goal) => if proofs[goal] is none {
+    for id in web.goals[goal].routes {
+      if not is_chosen(id) { continue }
+      for step in web.routes[id].steps {
+        if proofs[step] is none { edges.add(step) }
+      }
+    }
+  })
+}
+
+// Finds circular routes. If every way from the theorem to a goal passes through another goal, its
+// *dominator*, then a proof of it that relies on that dominator is as useless as one that relies
+// on itself.
+type Circles { dominators: Dominators, components: Components, roles: [Role] }
+
+fn Circles.of(links: Graph, roles: [Role]) -> Circles {
+  Circles {
+    dominators: links.dominators(theorem),
+    components: links.strongly_connected_components(),
+    roles,
+  }
+}
+
+fn Circles.has(self, web: Web, route: Route) -> Bool {
+  if not @dominators.dominates(theorem, route.goal) { return false }
+  if route.steps.any(step => @dominators.dominates(step, route.goal)) { return true }
+
+  // A step that can't lead back to the goal, or that can be tried by itself, needs no search.
+  labels = @components.labels
+  if route.steps.all(step => labels[step] != labels[route.goal] or @roles[step] is :given) {
+    return false
+  }
+
+  roles = List<Role>.filled_by(web.goals.size, goal => {
+    if @dominators.dominates(goal, route.goal) { :barred } else { @roles[goal] }
+  })
+
+  bases = derivation.derive(web, roles)
+  route.steps.any(step => bases[step] is none)
+}
