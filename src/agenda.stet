@@ -1,0 +1,114 @@
+// Chooses which goals to give to solvers, and in what order.
+import graph { Network }
+import ./needs { Needs, unproved_steps }
+import ./proof_web { Web, theorem }
+
+// An estimate of the work that's left: one for each unproved goal, and one for each of its failed
+// attempts. A shared step counts each time that it's used, so this can double at every level. It
+// saturates, which only makes such huge routes tie.
+type Effort = u32
+
+// Returns the goals that are ready for a solver. First come those in the argument for the theorem
+// that has the least work left, then those that more open routes share, and then the oldest.
+pub fn ready_goals(web: Web, needs: Needs) -> List<Size> {
+  survey = Survey.of(web, needs)
+  detours = survey.detours(web, needs)
+  survey.ready.sorted_by(goal => {
+    detour = detours.cost(goal) else panic("open routes lead to every goal that's needed")
+    (detour, -survey.users[goal].size, goal)
+  })
+}
+
+// Efforts are worked out from the bottom up, and the smallest first, as in Dijkstra's algorithm.
+type Survey {
+  ready: List<Size> = [],
+  // The open routes that have each goal as a step.
+  users: List<List<Size>>,
+  is_settled: List<Bool>,
+  unsettled_steps: List<Size>,
+  route_efforts: List<Effort>,
+  offers: Heap<(Effort, Size)> = Heap(),
+}
+
+fn Survey.of(web: Web, needs: Needs) -> Survey {
+  var survey = Survey {
+    users: List.filled(web.goals.size, List<Size>()),
+    is_settled: List.filled(web.goals.size, false),
+    unsettled_steps: List<Size>.filled(web.routes.size, 0),
+    route_efforts: List<Effort>.filled(web.routes.size, 0),
+  }
+
+  for id, route in web.routes {
+    if not needs.is_open(web, id) { continue }
+    for step in route.steps {
+      if needs.is_proved(step) { continue }
+      survey.users[step].push(id)
+      survey.unsettled_steps[id] += 1
+    }
+  }
+
+  // A goal that has an open route waits for that route, and isn't given to a solver again.
+  links = unproved_steps(web, needs.proofs, id => needs.is_open(web, id))
+  candidates = links.postorder([theorem])
+    .map(goal => Size(goal))
+    .filter(goal => needs.is_needed[goal] and web.has_attempts_left(goal))
+  for goal in candidates {
+    if links.successors(goal).is_empty() { survey.make_ready(web, goal) }
+  }
+
+  survey.settle(web)
+
+  // But goals in a loop would wait for each other forever, so the deepest one goes first.
+  for goal in candidates {
+    if survey.is_settled[goal] { continue }
+    survey.make_ready(web, goal)
+    survey.settle(web)
+  }
+
+  survey
+}
+
+fn Survey.make_ready(edit self, web: Web, goal: Size) {
+  @ready.push(goal)
+  @offer(web, goal, 0)
+}
+
+fn Survey.offer(edit self, web: Web, goal: Size, route_effort: Effort) {
+  effort = route_effort.saturating_add(Effort(1 + web.goals[goal].failures.size))
+  @offers.push((effort, goal), (a, b) => a < b)
+}
+
+fn Survey.settle(edit self, web: Web) {
+  while @offers.pop((a, b) => a < b) is some((effort, goal)) {
+    if @is_settled[goal] { continue }
+    @is_settled[goal] = true
+    for id in copy @users[goal] {
+      @route_efforts[id] = @route_efforts[id].saturating_add(effort)
+      @unsettled_steps[id] -= 1
+      if @unsettled_steps[id] == 0 { @offer(web, web.routes[id].goal, @route_efforts[id]) }
+    }
+  }
+}
+
+// Finds how much more work than the best argument for the theorem it takes to go by way of each
+// goal.
+fn Survey.detours(self, web: Web, needs: Needs) -> graph.ShortestPaths {
+  var least = List.filled(web.goals.size, Effort.max_value())
+  for id, route in web.routes {
+    if needs.is_open(web, id) {
+      least[route.goal] = min(least[route.goal], @route_efforts[id])
+    }
+  }
+
+  var edges = List<(Int, Int)>(), extra_efforts = List<Effort>()
+  for step, users in @users {
+    for id in users {
+      goal = web.routes[id].goal
+      edges.push((goal, step))
+      extra_efforts.push(@route_efforts[id] - least[goal])
+    }
+  }
+
+  network = Network.from_edges(web.goals.size, edges) else panic("the web has over 2^30 steps")
+  network.shortest_paths([theorem], extra_efforts)
+}
