@@ -6,7 +6,9 @@ pub fn route(goal: Str, steps: [Str]) -> Event {
   :proposed(Proposed { goal: statement(goal), routes: [proposal] })
 }
 
-pub fn failure(goal: Str) -> Event { :failed(Failed { goal: statement(goal), reason: "gave up" }) }
+pub fn failure(goal: Str) -> Event {
+  :failed(Failed { goal: statement(goal), reason: "it gave up" })
+}
 
 pub fn statement(text: Str) -> Statement { Statement.of(text) else panic("not a statement") }
 

@@ -1,0 +1,80 @@
+import ./proof_web { Proposal, Proposed }
+import ./sketches { Stroke, drawn, sketch }
+
+fn report_on(web: Web, busy: [Str] = []) -> Text {
+  text(web, Needs.of(web), busy.map(name => web.find(sketches.statement(name))))
+}
+
+test "an outline has one route for each goal, and a shared step once" {
+  expect report_on(sketch("T < X S, T < A B, A < B, A < S, B < A S, S!, X??")) == """
+    Proved: T
+
+    1. S
+       Directly
+    2. A
+       From 1
+    3. B
+       From 2, 1
+    4. T
+       From 2, 3
+
+    """
+}
+
+test "a solver's note is shown, but can't control the terminal" {
+  var web = sketch("")
+  web.apply(:proposed(Proposed { goal: "T", routes: [Proposal { steps: [], note: "a\u{1b}b" }] }))
+  expect report_on(web) == "Proved: T\n\n1. T\n   Directly: a\u{fffd}b\n"
+}
+
+test "a blocked theorem lists what ended each route, and not the steps that were left" {
+  expect report_on(sketch("T < A B C, T < D, B!, A??, D < T, D??, T??")) == """
+    Blocked: T
+
+    1. [stuck] A
+       2 attempts failed, the last because it gave up
+    2. [stuck] D
+       2 attempts failed, the last because it gave up
+       A route is circular, and blocked by 3
+    3. [stuck] T
+       2 attempts failed, the last because it gave up
+       A route is blocked by 1
+       A route is circular, and blocked by 2
+
+    """
+}
+
+test "an open theorem lists what each goal is waiting for" {
+  expect report_on(sketch("T < A B C, T < D, B!, C < T X, A?, D??"), busy: ["A"]) == """
+    Open: T
+
+    1. [running] A
+       1 attempt failed, the last because it gave up
+    2. [ready] C
+       A route is circular, by way of 4, "X"
+    3. [stuck] D
+       2 attempts failed, the last because it gave up
+    4. [waiting] T
+       A route needs 1, 2
+       A route is blocked by 3
+
+    """
+}
+
+test "an outline is made of the web's routes, and cites only what's above" (strokes: List<Stroke>) {
+  web = drawn(strokes)
+  report = report_on(web)
+  expect report.starts_with("Proved") == sketches.follows(web, theorem, [])
+  if not report.starts_with("Proved") { return }
+
+  var shown = List<Size>()
+  for pair in report.lines()[2..].chunks(2) {
+    goal = web.find(sketches.statement(pair[0].cut(' ').1 else ""))
+    cited = pair[1].replace(",", "").words().filter_map(word => word.to_int())
+    steps = cited.map(number => shown[number - 1])
+    expect web.routes.any(route => route.goal == goal and route.steps == steps)
+    shown.push(goal)
+  }
+
+  expect shown.last() == theorem
+}
