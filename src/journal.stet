@@ -1,0 +1,132 @@
+// The file in the shared folder that holds a web. Its first line gives the theorem, and each later
+// one is an event. A line is the CRC-32 of some JSON, a space, and that JSON. Processes take turns
+// by a lock on the file, and only add to it.
+import crc
+import io
+import json { Json }
+import ./proof_web { Attempts, Event, Statement, Web }
+
+data Header { theorem: Statement, attempts: Attempts }
+Header is Json { is_saved = true }
+
+pub type Problem = missing | exists | damaged(line: Int) | replaced
+
+pub Problem is Shown {
+  fn text(self) -> LogLine {
+    match self {
+      :missing => "the folder has no theorem. Give it one with init"
+      :exists => "the folder already has a theorem"
+      :damaged(line) => "line {line} of the journal is damaged, or is from a newer version"
+      :replaced => "the journal was replaced or edited while it was in use"
+    }
+  }
+}
+
+// One process's view of the journal. `end` and `checksum` cover the lines that it has read.
+pub type Journal {
+  path: Path,
+  pub readonly web: Web,
+  pub readonly line_count: Int,
+  end: Size,
+  checksum: u32,
+  bookmark: io.Bookmark? = none,
+}
+
+fn path_in(folder: Path) -> Path { "{folder}/journal" }
+
+pub fn create(folder: Path, theorem: Statement, attempts: Attempts) {
+  io.make_folders(folder)
+  header = framed(json.encode(Header { theorem, attempts }))
+  io.save_new(path_in(folder), header) catch io.Error { reason: :exists, .. } {
+    fail Problem.exists
+  }
+}
+
+// This writes nothing, so it works for a user who may only read the folder.
+pub fn open(folder: Path) -> Journal {
+  path = path_in(folder)
+  file = io.open(path) catch io.Error { reason: :missing, .. } { fail Problem.missing }
+  file.lock(shared: true)
+  contents = file.read_all()
+  file.unlock()
+
+  (first, some(rest)) = contents.cut('\n') else fail Problem.damaged(1)
+  payload = unframed(first) else fail Problem.damaged(1)
+  header = json.decode_saved<Header>(payload) catch _ { fail Problem.damaged(1) }
+  end = first.size + 1
+  web = Web.new(header.theorem, header.attempts)
+  var journal = Journal { path, web, line_count: 1, end, checksum: crc.crc32(0, contents[..end]) }
+  journal.replay(rest)
+  journal
+}
+
+// Reads what other processes have recorded.
+pub fn Journal.refresh(edit self) { @bookmark = @take_turn().into_bookmark() }
+
+// Returns once the event is on the disk. If this fails, the web may be ahead of the file, so stop.
+pub fn Journal.record(edit self, event: Event) {
+  var log = @take_turn()
+  @web.apply(event)
+
+  // A writer that was killed may not have synced its line. Without this, a power cut could tear
+  // that one and keep the new one, which would look like damage.
+  log.file.sync()
+
+  line = framed(json.encode(event))
+  log.add(line)
+  log.sync()
+  @advance(line.bytes)
+  @bookmark = log.into_bookmark()
+}
+
+// Locks the journal until the result is dropped, and catches up with it.
+fn Journal.take_turn(edit self) -> io.Appender {
+  // Opening it would make an empty one.
+  if not io.exists(@path) { fail Problem.replaced }
+
+  var log = io.open_appender(@path, @bookmark.take())
+  if log.change is :other {
+    known = log.file.read_exact(0, @end) else fail Problem.replaced
+    if crc.crc32(0, known) != @checksum { fail Problem.replaced }
+  }
+
+  @replay(log.file.read_exact(@end, log.size - @end) else fail Problem.replaced)
+  if log.size > @end {
+    Log.line("dropping {log.size - @end} bytes that were left unfinished at the end of the journal")
+    log.cut_to(@end)
+  }
+
+  log
+}
+
+// Applies these lines, apart from what a crash has left unfinished at the end.
+fn Journal.replay(edit self, contents: [u8]) {
+  var rest = contents
+  while rest.cut('\n') is (line, some(after)) {
+    damage = Problem.damaged(@line_count + 1)
+    payload = unframed(line) else {
+      if after.split('\n').any(later => unframed(later) is not none) { fail damage }
+      return
+    }
+
+    @web.apply(json.decode_saved<Event>(payload)) catch _ { fail damage }
+    @advance(rest[..line.size + 1])
+    rest = after
+  }
+}
+
+fn Journal.advance(edit self, line: [u8]) {
+  @line_count += 1
+  @end += line.size
+  @checksum = crc.crc32(@checksum, line)
+}
+
+fn framed(payload: Str) -> Text { "{digest(payload.bytes)} {payload}\n" }
+
+// Returns none if the line's checksum is wrong.
+fn unframed(line: [u8]) -> [u8]? {
+  (stated, some(payload)) = line.cut(' ') else return none
+  if stated == digest(payload).bytes { payload } else { none }
+}
+
+fn digest(payload: [u8]) -> Text { Int(crc.crc32(0, payload)).hex(8) }

@@ -1,0 +1,68 @@
+import system { FakeDisk, FakeLog }
+import ./sketches { failure, route }
+
+with Fs, Disk, FileInfo, FileControl = FakeDisk.new(), Log = FakeLog.new()
+
+fn started() -> Journal {
+  create("w", "T", 2)
+  var journal = open("w")
+  journal.record(route("T", ["A", "B"]))
+  journal
+}
+
+test "each process sees what the others record" {
+  var first = started(), second = open("w")
+  second.record(route("A", ["C"]))
+  first.record(failure("C"))
+  second.refresh()
+  expect first.web == second.web and open("w").web == first.web
+  expect first.web.goals[first.web.find("C")].failures.size == 1
+}
+
+test "a folder has exactly one theorem" {
+  expect open("w") fails Problem.missing
+  _ = started()
+  expect create("w", "U", 2) fails Problem.exists
+}
+
+test "an event about an unknown goal isn't written" {
+  var journal = started()
+  expect journal.record(failure("X")) fails proof_web.UnknownGoal { .. }
+  expect open("w").line_count == 2
+}
+
+test "an unfinished end is ignored, and the next writer drops it" {
+  var journal = started()
+  whole = framed(json.encode(route("A", [])))
+  tail = each(whole[..20], whole.trim(), "\0\0\0" + whole[3..], "x\ny\n")
+  Fs.files["w/journal"].extend(tail)
+  expect open("w").line_count == 2
+  journal.record(route("B", []))
+  expect open("w").line_count == 3 and open("w").web == journal.web
+}
+
+test "damage before the last line is reported, and nothing is dropped" {
+  var journal = started()
+  journal.record(failure("A"))
+  (letter, line) = each(("\"T\",\"attempts", 1), ("\"B\"", 2))
+  Fs.files["w/journal"] = Fs.files["w/journal"].replace(letter, letter.lower_ascii())
+  expect open("w") fails Problem.damaged(number) and number == line
+}
+
+test "a whole line that can't be understood isn't taken for an unfinished one" {
+  var journal = started()
+  Fs.files["w/journal"].extend(framed(`{"event":"from the future"}`))
+  expect journal.record(failure("A")) fails Problem.damaged(3)
+}
+
+test "a process doesn't write to another journal that has taken the place of its own" {
+  var journal = started()
+  io.remove("w/journal")
+  if each(true, false) {
+    create("w", "U", 2)
+    var other = open("w")
+    other.record(route("U", ["A", "B"]))
+  }
+
+  expect journal.record(failure("A")) fails Problem.replaced
+}
