@@ -40,6 +40,10 @@ pub type Web {
 
 pub data UnknownGoal { statement: Statement }
 
+pub UnknownGoal is Shown {
+  fn text(self) -> LogLine { "there's no claim {@statement}" }
+}
+
 pub fn Web.new(statement: Statement, max_failures: Attempts) -> Web {
   var ids = Map<Text, Size>()
   ids[statement] = theorem
