@@ -1,0 +1,84 @@
+// What a solver is told, and what it may answer. Each line is a word, and then perhaps some text.
+import ./proof_web { Proposal, Statement, Web }
+
+// Gives the goal, and the routes that it already has, so that the solver can look for others.
+pub fn question(web: Web, goal: Size) -> Text {
+  asked = web.goals[goal]
+  var lines = "claim {asked.statement}\nattempt {asked.failures.size + 1}\n"
+  for id in asked.routes {
+    lines.add("route\n")
+    for step in web.routes[id].steps { lines.add("step {web.goals[step].statement}\n") }
+    lines.add("end\n")
+  }
+
+  lines
+}
+
+pub type Answer = proved(note: Text) | gave_up(reason: Text) | routes(List<Proposal>)
+
+pub table Mistake | description: Str {
+  no_answer       | "it printed no answer"
+  unknown_word    | "it printed a line that isn't part of an answer"
+  two_answers     | "it gave more than one answer"
+  outside_route   | "it printed a step or an end outside a route"
+  bad_step        | "it printed a step that isn't a line of plain text"
+  empty_route     | "it proposed a route with no steps"
+  // A route that lost its last steps would prove too much, which is why each has to have an end.
+  unended_route   | "it left a route without an end"
+}
+
+// Reads an answer as it arrives, so that a solver that prints something else can be stopped.
+pub type Reader { answer: Answer? = none, route: Proposal? = none, partial_line: List<u8> = [] }
+
+pub fn Reader.new() -> Reader { Reader {} }
+
+pub fn Reader.add(edit self, chunk: [u8]) {
+  var rest = chunk
+  while rest.cut('\n') is (line, some(after)) {
+    @read_line(replace(edit @partial_line, []) + line)
+    rest = after
+  }
+
+  @partial_line.extend(rest)
+}
+
+pub fn Reader.finish(take self) -> Answer {
+  @add("\n")
+  if @route is not none { fail Mistake.unended_route }
+  @answer else fail Mistake.no_answer
+}
+
+fn Reader.read_line(edit self, line: [u8]) {
+  (word, after) = line.trim().cut(' ')
+  text = (after else []).trim()
+  match word.utf8_lossy() {
+    "" => {}
+    "proved" => @conclude(:proved(text.utf8_lossy()))
+    "gave-up" => @conclude(:gave_up(text.utf8_lossy()))
+    "route" => {
+      if @route is not none { fail Mistake.unended_route }
+      @route = Proposal { steps: [], note: text.utf8_lossy() }
+    }
+    "step" => {
+      edit route = @route else fail Mistake.outside_route
+      step = text.utf8() else fail Mistake.bad_step
+      route.steps.push(Statement.of(step) else fail Mistake.bad_step)
+    }
+    "end" => {
+      if not text.is_empty() { fail Mistake.unknown_word }
+      route = @route.take() else fail Mistake.outside_route
+      if route.steps.is_empty() { fail Mistake.empty_route }
+      if edit @answer is some(:routes(routes)) {
+        routes.push(route)
+      } else {
+        @conclude(:routes([route]))
+      }
+    }
+    else => fail Mistake.unknown_word
+  }
+}
+
+fn Reader.conclude(edit self, take answer: Answer) {
+  if @answer is not none { fail Mistake.two_answers }
+  @answer = answer
+}

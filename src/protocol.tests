@@ -1,0 +1,53 @@
+import ./sketches { sketch }
+
+fn read(output: [u8], chunk_size: Int = 100) -> Answer {
+  var reader = Reader.new()
+  for chunk in output.chunks(chunk_size) { reader.add(chunk) }
+  reader.finish()
+}
+
+const two_routes = "route by cases\r\n  step  n is odd \n  step n ≥ 2\nend\n\nroute\nstep X\nend"
+
+test "a question has the claim, the attempt and the known routes" {
+  expect question(sketch("T < A B, T < C, T?"), 0)
+    == "claim T\nattempt 2\nroute\nstep A\nstep B\nend\nroute\nstep C\nend\n"
+}
+
+test "each kind of answer is read, however it's split up" {
+  size = each(1, 7, 100)
+  expect read("proved", size) == :proved("")
+  expect read("proved by ring\n", size) == :proved("by ring")
+  expect read("gave-up too hard\n", size) == :gave_up("too hard")
+  expect read(two_routes, size) == :routes([
+    Proposal { steps: ["n is odd", "n ≥ 2"], note: "by cases" },
+    Proposal { steps: ["X"] },
+  ])
+}
+
+fn mistake_in(output: Str) -> Mistake? {
+  _ = read(output) catch mistake { return mistake }
+  none
+}
+
+test mistake_in {
+  ""                           => :no_answer
+  "thinking\nproved"           => :unknown_word
+  "route\nstep A\nend B"       => :unknown_word
+  "proved\ngave-up"            => :two_answers
+  "proved\nroute\nstep A\nend" => :two_answers
+  "route\nstep A\nend\nproved" => :two_answers
+  "step A"                     => :outside_route
+  "route\nstep\nend"           => :bad_step
+  "route\nstep a\0b\nend"      => :bad_step
+  "route\nend"                 => :empty_route
+  "route\nstep A\nproved"      => :unended_route
+  "route\nstep A\nroute"       => :unended_route
+}
+
+test "output that's cut short never gives part of a route" {
+  :routes(whole) = read(two_routes) else panic("it has routes")
+  for size in 0..two_routes.size {
+    answer = read(two_routes.bytes[..size]) catch _ { continue }
+    expect answer == :routes([whole[0]])
+  }
+}
