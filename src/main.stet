@@ -2,14 +2,19 @@
 import cli
 import io
 import ./journal
+import ./locks
 import ./needs { Needs, Verdict }
-import ./proof_web { Attempts, Proposal, Proposed, Statement }
+import ./proof_web { Attempts, Proposal, Proposed, Statement, Web }
 import ./report
+import ./solver { Solver }
+import ./worker
 
 // Lets independent solvers work on the pieces of a proof in a shared folder.
 type Command =
   | init(folder: cli.File, theorem: Statement, Init)  // start a folder for a theorem
   | route(folder: cli.File, statement: Statement, steps: Steps, Route)  // add a route to a claim
+  // run a solver on open claims
+  | work(folder: cli.File, arguments: List<Text>, Work)
   | report(folder: cli.File)  // print the argument, or what blocks it
 
 data Init {
@@ -20,11 +25,21 @@ data Route {
   note: Text = "",  // why the steps are enough
 }
 
+data Work {
+  solver: cli.Setting,  // the program to run, with these ARGUMENTS
+  timeout: TimeLimit?,  // how long one attempt may take
+}
+
+type TimeLimit = Duration where it > 0s, "has to be above 0s"
 type Steps = List<Statement> where it.size > 0
 
 Command is cli.Cli
 Init is cli.Cli { attempts as "--attempts N" }
 Route is cli.Cli { note as "--note TEXT" }
+
+Work is cli.Cli {
+  solver as "--solver PROGRAM", timeout as "--timeout DURATION"
+}
 
 const trouble = 2
 
@@ -47,10 +62,12 @@ fn add_route(folder: Path, goal: Statement, proposal: Proposal) -> u8 {
   0
 }
 
-fn print_report(folder: Path) -> u8 {
-  web = journal.open(folder).web
+fn work(folder: Path, solver: Solver) -> u8 { print_report(folder, worker.run(folder, solver)) }
+
+fn print_report(folder: Path, web: Web) -> u8 {
   needs = Needs.of(web)
-  io.write_stdout(report.text(web, needs, []))
+  busy = locks.held(folder, needs.needed_goals())
+  io.write_stdout(report.text(web, needs, busy))
   exit_code(needs.verdict())
 }
 
@@ -60,7 +77,11 @@ fn run(command: Command) -> u8 {
     :route(folder, goal, steps, options) => {
       return add_route(folder.path(), goal, Proposal { steps, note: options.note })
     }
-    :report(folder) => return print_report(folder.path())
+    :work(folder, arguments, options) => {
+      time_limit = options.timeout else forever
+      return work(folder.path(), Solver { program: options.solver, arguments, time_limit })
+    }
+    :report(folder) => return print_report(folder.path(), journal.open(folder.path()).web)
   }
 
   0

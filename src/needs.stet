@@ -32,7 +32,7 @@ pub fn Needs.of(web: Web) -> Needs {
   })
 
   is_needed = if is_possible[theorem] {
-    needed_goals(web, proofs, outlooks)
+    mark_needed(web, proofs, outlooks)
   } else {
     List.filled(web.goals.size, false)
   }
@@ -41,6 +41,10 @@ pub fn Needs.of(web: Web) -> Needs {
 }
 
 pub fn Needs.is_proved(self, goal: Size) -> Bool { @proofs[goal] is not none }
+
+pub fn Needs.needed_goals(self) -> List<Size> {
+  List<Size>.filled_by(@is_needed.size, goal => goal).filter(goal => @is_needed[goal])
+}
 
 pub fn Needs.is_open(self, web: Web, route: Size) -> Bool {
   @is_needed[web.routes[route].goal] and @outlooks[route] is :viable
@@ -51,7 +55,7 @@ pub fn Needs.verdict(self) -> Verdict {
 }
 
 // Marks the unproved goals that viable routes lead to from the theorem.
-fn needed_goals(web: Web, proofs: [Basis?], outlooks: [Outlook]) -> List<Bool> {
+fn mark_needed(web: Web, proofs: [Basis?], outlooks: [Outlook]) -> List<Bool> {
   var is_needed = List.filled(web.goals.size, false), pending: List<Size> = [theorem]
   while pending.pop() is some(goal) {
     if is_needed[goal] or proofs[goal] is not none { continue }

@@ -1,0 +1,75 @@
+// Runs the user's solver once.
+import cli
+import exec
+import tasks
+import ./locks { Lock }
+import ./protocol { Answer, Mistake, Reader }
+
+pub data Solver { program: cli.Setting, arguments: List<Text>, time_limit: Duration }
+
+// `:interrupted` means that the task was canceled, which says nothing about the goal.
+pub type Outcome = answered(Answer) | broke(reason: Text) | interrupted
+
+// This is no fault of the goal's, so it stops the worker and isn't a failed attempt.
+pub data CannotRun { reason: LogLine }
+
+pub CannotRun is Shown {
+  fn text(self) -> LogLine { "can't run the solver: {@reason}" }
+}
+
+// How long a solver has to clean up, between SIGTERM and SIGKILL.
+pub const grace = 2s
+
+// How long the processes that a solver leaves behind have to finish printing its answer.
+const straggler_time = 1s
+
+// A shutdown signals a worker and its solver one after the other. So when a solver dies, its
+// worker waits this long to see whether it's next.
+const shutdown_time = 250ms
+
+pub fn Solver.run(self, question: Str, lock: Lock) -> Outcome {
+  // With a copy of the lock, the goal stays locked until the solver and all that it started are
+  // gone, even if the worker is killed.
+  lock_copy = match Exec.from_file(lock.file.handle, 0) {
+    :ok(descriptor) => descriptor
+    :failed(e) => fail CannotRun { reason: "{e}" }
+  }
+
+  options = exec.Start {
+    error: :inherit,
+    group: :tree(straggler_time),
+    extra_fds: [lock_copy.id()],
+    input_permit: exec.any_input(),
+  }
+
+  var reader = Reader.new()
+  run = exec.run_streaming(
+    exec.any_program(@program.setting(), @arguments),
+    options,
+    timeout: @time_limit,
+    input: question.bytes,
+    stop: exec.StopOptions { grace },
+    chunk => reader.add(chunk),
+  ) catch e {
+    match e {
+      Mistake(mistake) => return :broke(mistake.description)
+      exec.RunError(error) => error.result
+    }
+  }
+
+  match run.status {
+    :exited(0) => :answered(reader.finish() catch mistake { return :broke(mistake.description) })
+    :exited(code) => died("it exited with code {code}")
+    :killed(signal) => died("it was killed by signal {signal}")
+    :timed_out => :broke("it took over {@time_limit}")
+    :canceled => :interrupted
+    :needs_terminal => fail CannotRun { reason: "it tried to use the terminal" }
+    :not_runnable => fail CannotRun { reason: "it isn't a program" }
+    :failed(e) => if tasks.is_canceled() { :interrupted } else { fail CannotRun { reason: "{e}" } }
+    :too_large => panic("the output has no limit")
+  }
+}
+
+fn died(reason: Str) -> Outcome {
+  if tasks.sleep(shutdown_time) is :woke { :broke(reason) } else { :interrupted }
+}

@@ -1,0 +1,109 @@
+// Takes one goal after another, until the theorem is proved or blocked.
+import system
+import tasks
+import ./agenda
+import ./journal { Journal }
+import ./locks { Lock }
+import ./needs { Needs }
+import ./proof_web { Event, Failed, Proposal, Proposed }
+import ./protocol
+import ./solver { Outcome, Solver }
+
+// How often a worker looks for news. It has to poll in any case, since the kernel doesn't announce
+// that a lock has been released.
+const poll_interval = 100ms
+
+type Worker {
+  folder: Path,
+  journal: Journal,
+  // These two are up to date with the first `planned_lines` lines of the journal.
+  needs: Needs,
+  ready: List<Size>,
+  planned_lines: Int,
+}
+
+// Returns the web as it was when the work ended.
+pub fn run(folder: Path, solver: Solver) -> proof_web.Web {
+  var worker = Worker.new(folder)
+  while worker.needs.verdict() is :open and not tasks.is_canceled() {
+    if worker.take_goal() is some(lock) {
+      worker.attempt(solver, lock)
+    } else {
+      _ = tasks.sleep(poll_interval)
+    }
+
+    worker.catch_up()
+  }
+
+  worker.journal.web
+}
+
+fn Worker.new(folder: Path) -> Worker {
+  opened = journal.open(folder)
+  needs = Needs.of(opened.web)
+  ready = agenda.ready_goals(opened.web, needs)
+  Worker { folder, planned_lines: opened.line_count, journal: opened, needs, ready }
+}
+
+fn Worker.catch_up(edit self) {
+  @journal.refresh()
+  if @planned_lines == @journal.line_count { return }
+  @needs = Needs.of(@journal.web)
+  @ready = agenda.ready_goals(@journal.web, @needs)
+  @planned_lines = @journal.line_count
+}
+
+// Locks the most promising goal that's free, if there is one.
+fn Worker.take_goal(edit self) -> Lock? {
+  loop {
+    lock = try locks.lock_first(@folder, @ready)
+
+    // Its last holder may have only just finished with it.
+    @catch_up()
+    if @ready.has(lock.goal) { return lock }
+  }
+}
+
+// The lock lasts until the outcome is recorded, so the goal's next holder is sure to see that.
+fn Worker.attempt(edit self, solver: Solver, lock: Lock) {
+  @say("trying", lock.goal)
+  outcome = solver.run(protocol.question(@journal.web, lock.goal), lock)
+  @conclude(lock.goal, outcome)
+}
+
+fn Worker.conclude(edit self, goal: Size, outcome: Outcome) {
+  match outcome {
+    :interrupted => @say("stopped", goal)
+    :broke(reason) => @record_failure(goal, reason)
+    :answered(:gave_up("")) => @record_failure(goal, "it gave up")
+    :answered(:gave_up(reason)) => @record_failure(goal, "it gave up: {reason}")
+    :answered(:proved(note)) => {
+      @record_routes(goal, [Proposal { steps: [], note }])
+      @say("proved", goal)
+    }
+    :answered(:routes(routes)) => {
+      @record_routes(goal, routes)
+      @catch_up()
+
+      // If this didn't count, a solver could repeat itself or go round in circles forever.
+      if @ready.has(goal) {
+        @record_failure(goal, "its routes were circular or already blocked")
+      } else {
+        @say("split", goal)
+      }
+    }
+  }
+}
+
+fn Worker.record_routes(edit self, goal: Size, routes: [Proposal]) {
+  @journal.record(:proposed(Proposed { goal: @journal.web.goals[goal].statement, routes }))
+}
+
+fn Worker.record_failure(edit self, goal: Size, reason: Str) {
+  @journal.record(:failed(Failed { goal: @journal.web.goals[goal].statement, reason }))
+  @say("failed, because {reason}", goal)
+}
+
+fn Worker.say(self, news: Str, goal: Size) {
+  Log.line(system.unquoted_line("{@journal.web.goals[goal].statement}: {news}"))
+}

@@ -1,0 +1,126 @@
+// These tests run real workers on a simulated machine, with a solver that follows a script.
+import io
+import sim
+import server/scenarios { CommandResult, HostProcess, read_file, run_command, start_command, wait }
+import ./main
+
+with scenarios
+
+// Each argument is a rule such as "T,2,route A B|route C": a goal, the seconds to think, and the
+// answer. It gives up on any other goal. It notes each goal in the file "asked".
+fn scripted_solver() -> u8 {
+  question = io.read_stdin().utf8_lossy()
+  goal = question.lines()[0].trim_prefix("claim ")
+  _lock = io.lock("solving-{goal}", 0s) catch io.Error { reason: :busy, .. } {
+    panic("two solvers have {goal} at once")
+  }
+
+  io.append_lines("asked", "{goal}\n")
+  rules = Env.args().map(argument => "{argument}".split(',').map(part => Text(part)))
+  [_, seconds, answer] = rules.first_where(rule => rule[0] == goal) else {
+    io.write_stdout("gave-up\n")
+    return 0
+  }
+
+  _ = tasks.sleep(Duration.from_seconds(seconds.to_int() else panic("a number of seconds")))
+  for part in answer.split('|') {
+    (word, rest) = part.cut(' ')
+    if word == "exit" { return 7 }
+    if word == "route" {
+      io.write_stdout(
+        "route\n" + (rest else "").words().map(step => "step {step}\n").join("") + "end\n"
+      )
+    } else {
+      io.write_stdout("{part}\n")
+    }
+  }
+
+  0
+}
+
+fn with_theorem(scene: fn()) {
+  scenarios.run(
+    main.main,
+    autostart: false,
+    other_programs: _ => scripted_solver() catch _ { 1 },
+    () => {
+      expect run_command("init w T --attempts 2") == CommandResult {}
+      scene()
+    },
+  )
+}
+
+fn work(rules: Str) -> CommandResult { run_command("work w --solver solver {rules}") }
+fn start_worker(rules: Str) -> HostProcess { start_command("work w --solver solver {rules}") }
+fn asked() -> Text { (read_file("asked") else "").lines().join(" ") }
+fn report() -> Text { run_command("report w").stdout }
+
+test "a worker follows the most promising route to a proof" {
+  with_theorem(() => {
+    expect work("'T,0,route A B C|route D E' 'D,0,proved by ring' E,0,proved") == CommandResult {
+      stdout: "Proved: T\n\n1. D\n   Directly: by ring\n2. E\n   Directly\n3. T\n   From 1, 2\n",
+      stderr: "T: trying\nT: split\nD: trying\nD: proved\nE: trying\nE: proved\n",
+    }
+
+    expect work("").exit_code == 0 and asked() == "T D E"
+  })
+}
+
+test "a route is abandoned when one step runs out of attempts" {
+  with_theorem(() => {
+    result = work("'T,0,route A B'")
+    expect asked() == "T A A T T" and result.exit_code == 1
+    expect result.stdout == """
+      Blocked: T
+
+      1. [stuck] A
+         2 attempts failed, the last because it gave up
+      2. [stuck] T
+         2 attempts failed, the last because its routes were circular or already blocked
+         A route is blocked by 1
+
+      """
+  })
+}
+
+test "a solver that argues in a circle proves nothing, and the work ends" {
+  rules = each(
+    "'T,0,route T'",
+    "'T,0,route A' 'A,0,route T X'",
+    "'T,0,route A B' 'A,0,route B' 'B,0,route A'",
+  )
+  with_theorem(() => {
+    expect work("{rules} X,0,proved").exit_code == 1 and not asked().contains("X")
+  })
+}
+
+test "a solver that crashes, babbles or hangs has failed" {
+  (rule, reason) = each(
+    ("T,0,proved|exit", "it exited with code 7"),
+    ("T,0,hello", "it printed a line that isn't part of an answer"),
+    ("T,60,proved", "it took over 2s"),
+  )
+  with_theorem(() => {
+    expect work("--timeout 2s '{rule}'").stdout
+      == "Blocked: T\n\n1. [stuck] T\n   2 attempts failed, the last because {reason}\n"
+  })
+}
+
+test "a solver that can't be run costs no attempt" {
+  with_theorem(() => {
+    Exec.only_scripts = true
+    result = work("")
+    expect result.exit_code == 2 and result.stderr.contains("can't run the solver")
+    expect report() == "Open: T\n\n1. [ready] T\n"
+  })
+}
+
+test "workers take different goals, and one with nothing to do waits for the result" {
+  with_theorem(() => {
+    workers = [1, 2, 3].map(_ => start_worker("'T,1,route A B' A,3,proved B,3,proved"))
+    wait(2s)
+    expect report().contains("[running] A") and report().contains("[running] B")
+    expect workers.all(worker => worker.wait_for_exit(3s) == 0)
+    expect asked() == "T A B" or asked() == "T B A"
+  })
+}
