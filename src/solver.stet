@@ -8,14 +8,11 @@ import ./protocol { Answer, Mistake, Reader }
 pub data Solver { program: cli.Setting, arguments: List<Text>, time_limit: Duration }
 
 // `:interrupted` means that the task was canceled, which says nothing about the goal.
-pub type Outcome = answered(Answer) | broke(reason: Text) | interrupted
-
-// This is no fault of the goal's, so it stops the worker and isn't a failed attempt.
-pub data CannotRun { reason: LogLine }
-
-pub CannotRun is Shown {
-  fn text(self) -> LogLine { "can't run the solver: {@reason}" }
-}
+pub type Outcome =
+  | answered(Answer)
+  | broke(reason: Text)
+  | interrupted
+  | cannot_run(reason: LogLine)
 
 // How long a solver has to clean up, between SIGTERM and SIGKILL.
 pub const grace = 2s
@@ -32,7 +29,7 @@ pub fn Solver.run(self, question: Str, lock: Lock) -> Outcome {
   // gone, even if the worker is killed.
   lock_copy = match Exec.from_file(lock.file.handle, 0) {
     :ok(descriptor) => descriptor
-    :failed(e) => fail CannotRun { reason: "{e}" }
+    :failed(e) => return :cannot_run("{e}")
   }
 
   options = exec.Start {
@@ -63,9 +60,9 @@ pub fn Solver.run(self, question: Str, lock: Lock) -> Outcome {
     :killed(signal) => died("it was killed by signal {signal}")
     :timed_out => :broke("it took over {@time_limit}")
     :canceled => :interrupted
-    :needs_terminal => fail CannotRun { reason: "it tried to use the terminal" }
-    :not_runnable => fail CannotRun { reason: "it isn't a program" }
-    :failed(e) => if tasks.is_canceled() { :interrupted } else { fail CannotRun { reason: "{e}" } }
+    :needs_terminal => :cannot_run("it tried to use the terminal")
+    :not_runnable => :cannot_run("it isn't a program")
+    :failed(e) => if tasks.is_canceled() { :interrupted } else { :cannot_run("{e}") }
     :too_large => panic("the output has no limit")
   }
 }

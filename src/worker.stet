@@ -1,4 +1,5 @@
 // Takes one goal after another, until the theorem is proved or blocked.
+import io
 import system
 import tasks
 import ./agenda
@@ -12,6 +13,13 @@ import ./solver { Outcome, Solver }
 // How often a worker looks for news. It has to poll in any case, since the kernel doesn't announce
 // that a lock has been released.
 const poll_interval = 100ms
+
+// This is no fault of the goal's, so it stops the worker and isn't a failed attempt.
+pub data CannotRun { reason: LogLine }
+
+pub CannotRun is Shown {
+  fn text(self) -> LogLine { "can't run the solver: {@reason}" }
+}
 
 type Worker {
   folder: Path,
@@ -67,13 +75,30 @@ fn Worker.take_goal(edit self) -> Lock? {
 // The lock lasts until the outcome is recorded, so the goal's next holder is sure to see that.
 fn Worker.attempt(edit self, solver: Solver, lock: Lock) {
   @say("trying", lock.goal)
-  outcome = solver.run(protocol.question(@journal.web, lock.goal), lock)
+  question = protocol.question(@journal.web, lock.goal)
+
+  // Whichever of the two ends first cancels the other.
+  var outcome = Outcome.interrupted
+  tasks.cancel_when_with(
+    edit outcome,
+    () => @wait_until_needless(lock.goal),
+    (edit ending) => ending = solver.run(question, lock),
+  )
   @conclude(lock.goal, outcome)
+}
+
+// Also returns if the task is canceled.
+fn Worker.wait_until_needless(edit self, goal: Size) {
+  while @needs.is_needed[goal] and tasks.sleep(poll_interval) is :woke {
+    @catch_up() catch io.Error { reason: :canceled, .. } { return }
+  }
 }
 
 fn Worker.conclude(edit self, goal: Size, outcome: Outcome) {
   match outcome {
-    :interrupted => @say("stopped", goal)
+    :interrupted =>
+      @say(if @needs.is_needed[goal] { "interrupted" } else { "no longer needed" }, goal)
+    :cannot_run(reason) => fail CannotRun { reason }
     :broke(reason) => @record_failure(goal, reason)
     :answered(:gave_up("")) => @record_failure(goal, "it gave up")
     :answered(:gave_up(reason)) => @record_failure(goal, "it gave up: {reason}")

@@ -124,3 +124,37 @@ test "workers take different goals, and one with nothing to do waits for the res
     expect asked() == "T A B" or asked() == "T B A"
   })
 }
+
+// Starts a worker for each set of rules in turn, so that they take the goals in a known order.
+fn start_in_turn(rule_sets: [Str]) -> List<HostProcess> {
+  rule_sets.map(rules => {
+    worker = start_worker(rules)
+    wait(200ms)
+    worker
+  })
+}
+
+test "work stops when another route proves its goal, and the worker moves on" {
+  with_theorem(() => {
+    for route in ["T A B C", "A X", "A Y"] { expect run_command("route w {route}").exit_code == 0 }
+    workers = start_in_turn(["B,0,proved C,9,proved", "X,60,proved", "Y,1,proved"])
+    wait(2s)
+    expect workers[1].stderr() == "X: trying\nX: no longer needed\n"
+    expect report().contains("[running] C")
+    expect workers.all(worker => worker.wait_for_exit(9s) == 0)
+  })
+}
+
+test "a shared step is worked on until its last open route ends, and that isn't a failure" {
+  with_theorem(() => {
+    for route in ["T S A", "T S B"] { expect run_command("route w {route}").exit_code == 0 }
+    workers = start_in_turn(["S,60,proved T,60,proved", "A,0,gave-up B,2,gave-up T,60,proved"])
+    wait(3s)
+    expect report().contains("[stuck] A") and workers[0].stderr() == "S: trying\n"
+    wait(2s)
+    expect workers[0].stderr().starts_with("S: trying\nS: no longer needed\n")
+
+    expect run_command("route w T S").exit_code == 0
+    expect report().contains("] S\n4. [running] T\n")
+  })
+}
