@@ -1,6 +1,7 @@
 // The command line. README.md describes the commands and their exit codes.
 import cli
 import io
+import sockets
 import ./journal
 import ./locks
 import ./needs { Needs, Verdict }
@@ -62,7 +63,18 @@ fn add_route(folder: Path, goal: Statement, proposal: Proposal) -> u8 {
   0
 }
 
-fn work(folder: Path, solver: Solver) -> u8 { print_report(folder, worker.run(folder, solver)) }
+fn work(folder: Path, chosen: Solver) -> u8 {
+  (web, received) = sockets.until_signal([:int, :term, :hup], solver.grace * 3, () => {
+    worker.run(folder, chosen)
+  })
+
+  if received is some(signal) {
+    Signals.exit_with_signal(signal)
+    return trouble
+  }
+
+  print_report(folder, web)
+}
 
 fn print_report(folder: Path, web: Web) -> u8 {
   needs = Needs.of(web)

@@ -84,7 +84,9 @@ fn Worker.attempt(edit self, solver: Solver, lock: Lock) {
     () => @wait_until_needless(lock.goal),
     (edit ending) => ending = solver.run(question, lock),
   )
-  @conclude(lock.goal, outcome)
+
+  // An answer that has come is worth keeping, even if the worker has just been told to stop.
+  tasks.uncanceled(forever, () => @conclude(lock.goal, outcome))
 }
 
 // Also returns if the task is canceled.

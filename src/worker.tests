@@ -1,6 +1,8 @@
 // These tests run real workers on a simulated machine, with a solver that follows a script.
+import exec
 import io
 import sim
+import unix
 import server/scenarios { CommandResult, HostProcess, read_file, run_command, start_command, wait }
 import ./main
 
@@ -156,5 +158,78 @@ test "a shared step is worked on until its last open route ends, and that isn't 
 
     expect run_command("route w T S").exit_code == 0
     expect report().contains("] S\n4. [running] T\n")
+  })
+}
+
+test "a dead worker's goal reopens, however often, without a failed attempt" {
+  signal = each(unix.SignalKind.kill, :term, :int, :hup)
+  with_theorem(() => {
+    for _ in 0..3 {
+      worker = start_worker("T,60,gave-up")
+      wait(1s)
+      expect report() == "Open: T\n\n1. [running] T\n"
+      worker.signal(signal)
+      expect worker.wait_for_exit(5s) == Int(signal.exit_code())
+      expect report() == "Open: T\n\n1. [ready] T\n"
+    }
+  })
+}
+
+test "a waiting worker takes over from a dead one" {
+  with_theorem(() => {
+    workers = start_in_turn(["T,60,gave-up", "T,0,proved"])
+    expect asked() == "T"
+    workers[0].signal(:kill)
+    expect workers[1].wait_for_exit(1s) == 0 and asked() == "T T"
+  })
+}
+
+test "a solver that dies just before its worker hasn't failed" {
+  with_theorem(() => {
+    worker = start_worker("T,1,exit")
+    wait(1100ms)
+    worker.signal(:term)
+    expect worker.wait_for_exit(1s) == 143 and report() == "Open: T\n\n1. [ready] T\n"
+  })
+}
+
+const provable = "'T,0,route A B|route B C' A,0,proved 'B,0,route A' 'C,0,route T'"
+
+test "in whatever order workers run, they agree on the proof and repeat no work" {
+  with_theorem(() => {
+    results = simulate(only: [], () => tasks.map_index(3, _ => work(provable)))
+    outline = "Proved: T\n\n1. A\n   Directly\n2. B\n   From 1\n3. T\n   From 1, 2\n"
+    expect results.all(result => result.exit_code == 0 and result.stdout == outline)
+    expect ["T", "A", "B"].all(goal => asked().count(goal) == 1)
+  })
+}
+
+// Runs a worker with these kinds of fault, and returns the reasons that the report then gives for
+// failed attempts. What the worker said it had proved has to last, and a second one has to finish.
+fn failures_after(kinds: [sim.FaultKind]) -> List<Text> {
+  // This solver has no files of its own, which a failing disk could make it fail on.
+  Exec.register("solver", exec.Script { steps: [:read_to_end, :stdout("proved\n")] })
+  expect run_command("route w T A B").exit_code == 0
+  log = simulate(only: kinds, () => work("")).stderr
+  after = report()
+  if log.contains("A: proved") { expect not after.contains("] A") }
+  if not after.starts_with("Blocked") { expect work("").exit_code == 0 }
+  after.lines().filter_map(line => line.cut_text("the last because ").1).map(reason => Text(reason))
+}
+
+test "a crash, a power cut or a full disk loses no result, and costs no attempt" {
+  set_time_limit(120s)
+  with_theorem(() => {
+    expect failures_after([:crash, :power_loss, :disk_full, :cut_short]).is_empty()
+  })
+}
+
+// Besides failing the disk, `:error` kills a solver whose worker lives, or makes it exit with 1.
+test "a failing disk loses no result, and only the solver's own failures count" {
+  set_time_limit(120s)
+  with_theorem(() => {
+    for reason in failures_after([:error]) {
+      expect reason is "it was killed by signal 9" | "it exited with code 1"
+    }
   })
 }
