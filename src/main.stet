@@ -17,6 +17,7 @@ type Command =
   // run a solver on open claims
   | work(folder: cli.File, arguments: List<Text>, Work)
   | report(folder: cli.File)  // print the argument, or what blocks it
+  | retry(folder: cli.File)   // forget all failed attempts
 
 data Init {
   attempts: Attempts = 3,  // how many attempts at a claim may fail
@@ -94,6 +95,10 @@ fn run(command: Command) -> u8 {
       return work(folder.path(), Solver { program: options.solver, arguments, time_limit })
     }
     :report(folder) => return print_report(folder.path(), journal.open(folder.path()).web)
+    :retry(folder) => {
+      var shared_web = journal.open(folder.path())
+      shared_web.record(:retried)
+    }
   }
 
   0

@@ -233,3 +233,12 @@ test "a failing disk loses no result, and only the solver's own failures count" 
     }
   })
 }
+
+test "after a retry, another solver can finish a blocked proof" {
+  with_theorem(() => {
+    expect work("'T,0,route A B' A,0,proved").exit_code == 1
+    expect work("B,0,proved").exit_code == 1
+    expect run_command("retry w") == CommandResult {}
+    expect work("B,0,proved").exit_code == 0 and asked() == "T A B B T T B"
+  })
+}
