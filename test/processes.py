@@ -1,0 +1,115 @@
+#!/usr/bin/env python3
+"""Tries what only real processes show: the kernel's locks, signals and what solvers leave behind."""
+import fcntl
+import os
+import random
+import signal
+import subprocess
+import time
+
+PROGRAM = os.environ["PROGRAM"]
+workers = []
+
+
+def run(*arguments):
+    return subprocess.run([PROGRAM, *arguments], capture_output=True, text=True, timeout=60)
+
+
+def start_worker(folder, script):
+    """Starts a worker whose solver is a shell script, which finds its claim in $claim."""
+    command = [PROGRAM, "work", folder, "--solver", "sh", "--", "-c", "read -r _ claim; " + script]
+    workers.append(subprocess.Popen(command, stdout=subprocess.DEVNULL, stderr=subprocess.DEVNULL))
+    return workers[-1]
+
+
+def wait_until(condition):
+    deadline = time.monotonic() + 30
+    while not condition():
+        assert time.monotonic() < deadline, "it never happened"
+        time.sleep(0.02)
+
+
+def is_held(path):
+    with open(path, "a") as file:
+        try:
+            fcntl.flock(file, fcntl.LOCK_SH | fcntl.LOCK_NB)
+        except BlockingIOError:
+            return True
+    return False
+
+
+def stubborn_solver(name):
+    """A solver whose helper leaves its session and ignores SIGTERM. It locks NAME.held as it lives."""
+    helper = f"trap '' TERM; flock 9; touch {name}.started; sleep 50"
+    return f'setsid sh -c "{helper}" 9> {name}.held 3>&- & wait'
+
+
+def test_a_dead_worker_takes_its_solver_along_and_costs_no_attempt():
+    run("init", "dead", "T", "--attempts", "1")
+    for number in (signal.SIGKILL, signal.SIGTERM):
+        name = number.name
+        worker = start_worker("dead", stubborn_solver(name))
+        wait_until(lambda: os.path.exists(f"{name}.started"))
+        assert run("report", "dead").stdout == "Open: T\n\n1. [running] T\n"
+        worker.send_signal(number)
+        wait_until(lambda: not is_held("dead/locks/0"))
+        assert not is_held(f"{name}.held")
+        assert worker.wait(30) == -number
+        assert run("report", "dead").stdout == "Open: T\n\n1. [ready] T\n"
+
+
+def test_needless_work_is_stopped_with_all_that_it_started():
+    run("init", "race", "T")
+    run("route", "race", "T", "slow")
+    run("route", "race", "T", "quick")
+    slow = start_worker("race", stubborn_solver("slow"))
+    wait_until(lambda: os.path.exists("slow.started"))
+    assert start_worker("race", "echo proved").wait(30) == 0
+    assert slow.wait(30) == 0 and not is_held("slow.held")
+
+
+def test_an_answer_counts_if_the_solver_leaves_a_process_behind():
+    run("init", "behind", "T", "--attempts", "1")
+    assert start_worker("behind", "sleep 50 & echo proved").wait(30) == 0
+
+
+def test_a_solver_that_babbles_without_end_is_stopped():
+    run("init", "babble", "T")
+    assert start_worker("babble", "yes").wait(30) == 1
+
+
+def test_a_solver_need_not_read_a_long_question():
+    run("init", "long", "T" * 120_000, "--attempts", "1")
+    assert run("work", "long", "--solver", "echo", "proved").returncode == 0
+
+
+def test_workers_that_keep_being_killed_finish_the_proof():
+    # With one attempt for each claim, a single death that counted would block the theorem.
+    run("init", "storm", "1", "--attempts", "1")
+    script = """
+        exec 9> "solving-$claim"; flock -n 9 || touch overlap; sleep 0.02
+        if [ "$claim" -ge 100 ]; then echo proved; exit; fi
+        printf 'route\\nstep %s\\nstep %s\\nend\\n' $((claim * 2)) $((claim * 2 + 1))
+    """
+    crew = [start_worker("storm", script) for _ in range(6)]
+    chooser = random.Random(1)
+    for _ in range(60):
+        time.sleep(0.02)
+        index = chooser.randrange(len(crew))
+        crew[index].send_signal(chooser.choice([signal.SIGKILL, signal.SIGTERM]))
+        crew[index] = start_worker("storm", script)
+
+    assert [worker.wait(60) for worker in crew] == [0] * len(crew)
+    assert not os.path.exists("overlap")
+    with open("storm/journal") as journal:
+        assert len(journal.readlines()) == 1 + 199  # Each claim was answered exactly once.
+
+
+try:
+    for name, test in list(globals().items()):
+        if name.startswith("test_"):
+            test()
+finally:
+    for worker in workers:
+        worker.kill()
+        worker.wait()
