@@ -18,16 +18,11 @@ test proved_in {
   "T < A B, A < C, B < C, C??, T??, C!" => "T A B C"
 }
 
-test "agrees with the spec's rule, whatever is given or barred" (
-  strokes: List<Stroke>,
-  drawn_roles: [Role; 6],
-) {
+test "agrees with the spec's rule, whatever is given" (strokes: List<Stroke>, flags: [Bool; 6]) {
   web = drawn(strokes)
-  roles = drawn_roles[..web.goals.size]
   goals = all_goals(web)
-  given = goals.filter(goal => roles[goal] is :given)
-  barred = goals.filter(goal => roles[goal] is :barred)
-  expect derive(web, roles).map(basis => basis is not none)
-    == goals.map(goal => follows(web, goal, given, barred))
+  given = goals.filter(goal => flags[goal])
+  expect derive(web, flags[..goals.size]).map(basis => basis is not none)
+    == goals.map(goal => follows(web, goal, given))
   expect proofs(web).map(basis => basis is not none) == goals.map(goal => follows(web, goal, []))
 }

@@ -1,6 +1,6 @@
 // Works out which routes are still open, and so which goals still matter.
 import graph { Components, Dominators, Graph }
-import ./derivation { Basis, Role }
+import ./derivation { Basis }
 import ./proof_web { Route, Web, theorem }
 
 pub type Outlook =
@@ -20,13 +20,13 @@ pub type Needs {
 
 pub fn Needs.of(web: Web) -> Needs {
   proofs = derivation.proofs(web)
-  roles = List<Role>.filled_by(web.goals.size, goal => {
-    if proofs[goal] is not none or web.has_attempts_left(goal) { :given } else { :derivable }
+  is_given = List<Bool>.filled_by(web.goals.size, goal => {
+    proofs[goal] is not none or web.has_attempts_left(goal)
   })
 
-  is_possible = derivation.derive(web, roles).map(basis => basis is not none)
+  is_possible = derivation.derive(web, is_given).map(basis => basis is not none)
   is_dead = web.routes.map(route => route.steps.any(step => not is_possible[step]))
-  circles = Circles.of(unproved_steps(web, proofs, id => not is_dead[id]), roles)
+  circles = Circles.of(web, proofs, is_given, is_dead)
   outlooks = List<Outlook>.filled_by(web.routes.size, id => {
     if is_dead[id] { :dead } else if circles.has(web, web.routes[id]) { :circular } else { :viable }
   })
@@ -83,30 +83,47 @@ pub fn unproved_steps(web: Web, proofs: [Basis?], is_chosen: fn(Size) -> Bool) -
 // Finds circular routes. If every way from the theorem to a goal passes through another goal, its
 // *dominator*, then a proof of it that relies on that dominator is as useless as one that relies
 // on itself.
-type Circles { dominators: Dominators, components: Components, roles: [Role] }
+type Circles { dominators: Dominators, components: Components, is_given: [Bool], is_dead: [Bool] }
 
-fn Circles.of(links: Graph, roles: [Role]) -> Circles {
-  Circles {
-    dominators: links.dominators(theorem),
-    components: links.strongly_connected_components(),
-    roles,
+fn Circles.of(web: Web, proofs: [Basis?], is_given: [Bool], is_dead: [Bool]) -> Circles {
+  links = unproved_steps(web, proofs, id => not is_dead[id])
+  components = links.strongly_connected_components()
+  Circles { dominators: links.dominators(theorem), components, is_given, is_dead }
+}
+
+// Whether a route that isn't dead is circular.
+fn Circles.has(self, web: Web, route: Route) -> Bool {
+  if not @dominators.dominates(theorem, route.goal) { return false }
+  if route.steps.all(step => @is_clear(step, route.goal)) { return false }
+
+  // Only the goals in doubt are searched. Deriving the whole web anew for each route would take a
+  // minute on a large one with many loops.
+  reached = graph.reachable(route.steps, goal => {
+    if @is_clear(goal, route.goal) or @dominators.dominates(goal, route.goal) { return [] }
+    @live_routes(web, goal).flat_map(id => web.routes[id].steps)
+  })
+
+  usable = reached.keys().filter(goal => not @dominators.dominates(goal, route.goal))
+  var cleared = Set.of(usable.filter(goal => @is_clear(goal, route.goal)))
+  loop {
+    count = cleared.size
+    for _, goal in reverse usable {
+      if @live_routes(web, goal).any(id => web.routes[id].steps.all(step => cleared.has(step))) {
+        cleared.add(goal)
+      }
+    }
+
+    if cleared.size == count { return route.steps.any(step => not cleared.has(step)) }
   }
 }
 
-fn Circles.has(self, web: Web, route: Route) -> Bool {
-  if not @dominators.dominates(theorem, route.goal) { return false }
-  if route.steps.any(step => @dominators.dominates(step, route.goal)) { return true }
+// Whether it takes no search to see that a possible step doesn't have to rely on the goal or its
+// dominators. Either it can't lead back to them, or it can be tried by itself.
+fn Circles.is_clear(self, step: Size, goal: Size) -> Bool {
+  if @components.labels[step] != @components.labels[goal] { return true }
+  @is_given[step] and not @dominators.dominates(step, goal)
+}
 
-  // A step that can't lead back to the goal, or that can be tried by itself, needs no search.
-  labels = @components.labels
-  if route.steps.all(step => labels[step] != labels[route.goal] or @roles[step] is :given) {
-    return false
-  }
-
-  roles = List<Role>.filled_by(web.goals.size, goal => {
-    if @dominators.dominates(goal, route.goal) { :barred } else { @roles[goal] }
-  })
-
-  bases = derivation.derive(web, roles)
-  route.steps.any(step => bases[step] is none)
+fn Circles.live_routes(self, web: Web, goal: Size) -> List<Size> {
+  web.goals[goal].routes.filter(id => not @is_dead[id])
 }

@@ -77,3 +77,25 @@ test "a needed goal is unproved, and is a step of a route that could be finished
     })
   }
 }
+
+// Whether a way leads from the theorem to the goal by routes that aren't dead, avoiding `path`.
+fn has_way(web: Web, needs: Needs, from: Size, goal: Size, path: [Size]) -> Bool {
+  if path.has(from) or needs.is_proved(from) { return false }
+  from == goal or web.goals[from].routes.any(id => {
+    needs.outlooks[id] is not :dead
+      and web.routes[id].steps.any(step => has_way(web, needs, step, goal, path + [from]))
+  })
+}
+
+test "a route is circular just when it can't do without what its goal is for" (
+  strokes: List<Stroke>,
+) {
+  web = drawn(strokes)
+  needs = Needs.of(web)
+  untried = all_goals(web).filter(goal => web.goals[goal].failures.size < 2)
+  for id, route in web.routes {
+    if not needs.is_needed[route.goal] { continue }
+    above = all_goals(web).filter(goal => not has_way(web, needs, theorem, route.goal, [goal]))
+    expect needs.is_open(web, id) == route.steps.all(step => follows(web, step, untried, above))
+  }
+}
