@@ -4,20 +4,77 @@ import ./proof_web { Web }
 // Why a goal follows. It has no route if it was given. That route's steps all have lower ranks.
 pub data Basis { route: Size?, rank: Size }
 
+// Each basis is a route to its own goal, whose steps all came before. So none relies on itself.
+pub spec fn is_sound(web: Web, bases: [Basis?]) -> Bool {
+  bases.size == web.goals.size and every goal, basis in bases {
+    if basis is some(found) and found.route is some(id) {
+      id < web.routes.size and web.routes[id].goal == goal and every step in web.routes[id].steps {
+        bases[step] is some(earlier) and earlier.rank < found.rank
+      }
+    }
+  }
+}
+
+// No route whose steps all follow has been overlooked.
+pub spec fn is_complete(web: Web, bases: [Basis?]) -> Bool {
+  bases.size == web.goals.size and every route in web.routes {
+    bases[route.goal] is not none or any step in route.steps { bases[step] is none }
+  }
+}
+
+pub spec fn assumes_nothing(bases: [Basis?]) -> Bool {
+  every basis in bases {
+    if basis is some(found) { found.route is not none }
+  }
+}
+
 // Returns the proof of each goal that has one.
-pub fn proofs(web: Web) -> List<Basis?> { derive(web, List.filled(web.goals.size, false)) }
+pub fn proofs(web: Web) -> List<Basis?> {
+  claim is_sound(web, result) and assumes_nothing(result)
+  claim is_complete(web, result)
+
+  derive(web, List.filled(web.goals.size, false))
+}
 
 // Returns a basis for each goal that is given or follows. Each route sleeps on its first step that
 // doesn't follow yet, and goes on from there when it does, so this takes linear time.
 pub fn derive(web: Web, is_given: [Bool]) -> List<Basis?> {
   require is_given.size == web.goals.size
+  claim is_sound(web, result) and is_complete(web, result)
+  claim every goal, given in is_given {
+    given == (result[goal] is some(found) and found.route is none)
+  }
 
   var bases = is_given.map(given => if given { some(Basis { route: none, rank: 0 }) } else { none })
   var awake = List<Size>.filled_by(web.routes.size, id => web.routes.size - 1 - id)
   var asleep = List.filled(web.goals.size, List<Size>())
   var steps_done = List<Size>.filled(web.routes.size, 0)
   var rank: Size = 0
+  prove every id in 0..web.routes.size { awake[web.routes.size - 1 - id] == id and awake.has(id) }
   while awake.pop() is some(id) {
+    invariant is_sound(web, bases)
+    invariant asleep.size == web.goals.size and steps_done.size == web.routes.size
+    invariant every goal, given in is_given {
+      given == (bases[goal] is some(found) and found.route is none)
+    }
+
+    invariant every basis in bases {
+      if basis is some(found) { found.rank <= rank }
+    }
+
+    invariant every other, done in steps_done {
+      done <= web.routes[other].steps.size
+        and every at in 0..done { bases[web.routes[other].steps[at]] is not none }
+    }
+
+    invariant every other, waiting in web.routes {
+      bases[waiting.goal] is not none
+        or awake.has(other)
+        or (waiting.steps.get(steps_done[other]) is some(next)
+          and bases[next] is none
+          and asleep[next].has(other))
+    }
+
     route = web.routes[id]
     if bases[route.goal] is not none { continue }
     if route.steps.get(steps_done[id]) is some(step) {
@@ -35,4 +92,23 @@ pub fn derive(web: Web, is_given: [Bool]) -> List<Basis?> {
   }
 
   bases
+}
+
+// No false goal is ever called proved, so long as each route that was proposed is a valid step of
+// reasoning. A circular argument would break this.
+pub proof fn only_truths_are_proved(web: Web, bases: [Basis?], is_true: [Bool], goal: Size) {
+  require is_sound(web, bases), assumes_nothing(bases), is_true.size == web.goals.size
+  require every route in web.routes {
+    is_true[route.goal] or any step in route.steps { not is_true[step] }
+  }
+
+  require goal < bases.size, bases[goal] is not none
+  claim is_true[goal]
+  decreases bases[goal]?.rank else 0
+
+  if bases[goal]?.route is some(id) {
+    prove every step in web.routes[id].steps { is_true[step] } by {
+      only_truths_are_proved(web, bases, is_true, step)
+    }
+  }
 }

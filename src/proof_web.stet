@@ -37,6 +37,14 @@ pub type Web {
   // Each route's goal and sorted steps.
   route_keys: Set<(Size, List<Size>)> = Set(),
 }
+  claim @goals.size > theorem
+  claim every statement, goal in @ids { goal < @goals.size and @goals[goal].statement == statement }
+  claim every id, route in @routes {
+    route.goal < @goals.size and @goals[route.goal].routes.has(id)
+  }
+  claim every route in @routes {
+    every step in route.steps { step < @goals.size }
+  }
 
 pub data UnknownGoal { statement: Statement }
 
@@ -79,8 +87,15 @@ pub fn Web.apply(edit self, event: Event) {
 
 // Does nothing if the goal already has a route with the same steps, in any order.
 fn Web.add_route(edit self, goal: Size, proposal: Proposal) {
+  require goal < @goals.size
+
   var steps = Set<Size>()
-  for statement in proposal.steps { steps.add(@find_or_add(statement)) }
+  for statement in proposal.steps {
+    invariant goal < @goals.size and every step in steps { step < @goals.size }
+
+    steps.add(@find_or_add(statement))
+  }
+
   if not @route_keys.add((goal, steps.keys().sorted())) { return }
 
   @goals[goal].routes.push(@routes.size)
