@@ -18,7 +18,43 @@ pub type Needs {
   pub readonly is_needed: List<Bool>,
 }
 
+// A viable route to a needed goal has no step that's neither proved nor needed.
+spec fn covers_open_routes(
+  web: Web,
+  proofs: [Basis?],
+  outlooks: [Outlook],
+  is_needed: [Bool],
+) -> Bool {
+  proofs.size == web.goals.size
+    and is_needed.size == web.goals.size
+    and outlooks.size == web.routes.size
+    and every id, route in web.routes {
+      if is_needed[route.goal] and outlooks[id] is :viable {
+        every step in route.steps { is_needed[step] or proofs[step] is not none }
+      }
+    }
+}
+
 pub fn Needs.of(web: Web) -> Needs {
+  claim derivation.is_sound(web, result.proofs) and derivation.assumes_nothing(result.proofs)
+  claim derivation.is_complete(web, result.proofs)
+  claim covers_open_routes(web, result.proofs, result.outlooks, result.is_needed)
+  claim every goal, needed in result.is_needed { not needed or result.proofs[goal] is none }
+  claim result.is_needed[theorem]
+    == (result.is_possible[theorem] and result.proofs[theorem] is none)
+  claim every id, route in web.routes {
+    (result.outlooks[id] is :dead) == any step in route.steps { not result.is_possible[step] }
+  }
+
+  // A goal is never written off while it has an attempt left, or a route that isn't dead.
+  claim every goal, possible in result.is_possible {
+    possible or (result.proofs[goal] is none and web.goals[goal].failures.size >= web.max_failures)
+  }
+
+  claim every id, route in web.routes {
+    result.is_possible[route.goal] or result.outlooks[id] is :dead
+  }
+
   proofs = derivation.proofs(web)
   is_given = List<Bool>.filled_by(web.goals.size, goal => {
     proofs[goal] is not none or web.has_attempts_left(goal)
@@ -56,11 +92,36 @@ pub fn Needs.verdict(self) -> Verdict {
 
 // Marks the unproved goals that viable routes lead to from the theorem.
 fn mark_needed(web: Web, proofs: [Basis?], outlooks: [Outlook]) -> List<Bool> {
+  require proofs.size == web.goals.size, outlooks.size == web.routes.size
+  claim covers_open_routes(web, proofs, outlooks, result)
+  claim every goal, needed in result { not needed or proofs[goal] is none }
+  claim result[theorem] or proofs[theorem] is not none
+
   var is_needed = List.filled(web.goals.size, false), pending: List<Size> = [theorem]
   while pending.pop() is some(goal) {
+    invariant is_needed.size == web.goals.size
+    invariant every other, needed in is_needed { not needed or proofs[other] is none }
+    invariant is_needed[theorem] or proofs[theorem] is not none or pending.has(theorem)
+    invariant every id, route in web.routes {
+      if is_needed[route.goal] and outlooks[id] is :viable {
+        every step in route.steps {
+          is_needed[step] or proofs[step] is not none or pending.has(step)
+        }
+      }
+    }
+
     if is_needed[goal] or proofs[goal] is not none { continue }
     is_needed[goal] = true
-    for id in web.goals[goal].routes {
+    spec before = pending
+    for at, id in web.goals[goal].routes {
+      invariant every step in before { pending.has(step) }
+      invariant every done in web.goals[goal].routes[..at] {
+        done < outlooks.size
+          and if outlooks[done] is :viable {
+            every step in web.routes[done].steps { pending.has(step) }
+          }
+      }
+
       if outlooks[id] is :viable { pending.extend(web.routes[id].steps) }
     }
   }

@@ -70,6 +70,9 @@ pub fn Web.has_attempts_left(self, goal: Size) -> Bool {
 pub fn Proposal.assumes(self, statement: Str) -> Bool { @steps.any(step => step == statement) }
 
 pub fn Web.apply(edit self, event: Event) {
+  claim (old @routes).is_prefix_of(@routes)
+  claim if event is not :proposed(_) { @routes == old @routes }
+
   match event {
     :proposed(proposed) => {
       goal = @find(proposed.goal)
@@ -88,9 +91,21 @@ pub fn Web.apply(edit self, event: Event) {
 // Does nothing if the goal already has a route with the same steps, in any order.
 fn Web.add_route(edit self, goal: Size, proposal: Proposal) {
   require goal < @goals.size
+  claim (old @routes).is_prefix_of(@routes) and (old @goals).size <= @goals.size
+
+  // A route that lost a step would prove too much.
+  claim every id in (old @routes).size..@routes.size {
+    @routes[id].goal == goal and every statement in proposal.steps {
+      any step in @routes[id].steps { @goals[step].statement == statement }
+    }
+  }
 
   var steps = Set<Size>()
-  for statement in proposal.steps {
+  for at, statement in proposal.steps {
+    invariant every done in proposal.steps[..at] {
+      @ids.get(done) is some(step) and steps.has(step)
+    }
+
     invariant goal < @goals.size and every step in steps { step < @goals.size }
 
     steps.add(@find_or_add(statement))

@@ -97,6 +97,14 @@ fn Worker.wait_until_needless(edit self, goal: Size) {
 }
 
 fn Worker.conclude(edit self, goal: Size, outcome: Outcome) {
+  claim if outcome is :interrupted | :cannot_run(_) { Journal.record never called }
+  claim before Journal.record(_, event) {
+    if event is :proposed(proposed) {
+      outcome is :answered(:proved(_))
+        or (outcome is :answered(:routes(routes)) and proposed.routes == routes)
+    }
+  }
+
   match outcome {
     :interrupted =>
       @say(if @needs.is_needed[goal] { "interrupted" } else { "no longer needed" }, goal)
