@@ -17,3 +17,23 @@
 4. No two solvers work on the same claim at once.
 5. A result that was recorded is never lost, whoever is killed and whenever the power fails.
 6. Workers don't give up, or wait forever, while there's a claim to try that could finish the proof.
+
+## Other rules that a user would notice
+- A claim with an open route isn't given to a solver again. It is when its routes have all ended, or
+  when claims in a loop wait for each other. The deepest claim goes first.
+- Proposing routes isn't a failed attempt, unless it leaves the claim in need of a solver again.
+- A route is circular if it can't be finished without its own claim, or without a claim that every
+  way from the theorem to it passes through. No work is done for its sake.
+- A route with the same steps as an earlier one is ignored, and so is its note.
+- Canceled work isn't a failed attempt. A solver that can't be started, or that uses the terminal,
+  stops its worker with exit code 2, and isn't one either.
+- A solver that's killed while its worker lives has failed, unless the worker is also stopped within
+  250 ms, as in a shutdown.
+- There's no time limit by default. A worker that's suspended, or whose solver hangs, keeps its claim.
+- Workers notice each other's results, and deaths, in about 100 ms.
+- What a solver leaves running is killed a second after it exits, and its answer still counts.
+- A claim can't have control characters, even tabs, or space around it.
+- Lines at the end of the journal with wrong checksums are taken for a crash's leftovers, and the
+  next writer drops them with a warning. Damage elsewhere stops a command that reads it.
+- A worker stops if its journal is replaced. Files in locks/ mustn't be removed while workers run.
+- Files follow the umask, so users who share a folder need a common group and a umask that suits it.
