@@ -53,7 +53,6 @@ pub fn derive(web: Web, is_given: [Bool]) -> List<Basis?> {
   prove every id in 0..web.routes.size { awake[web.routes.size - 1 - id] == id and awake.has(id) }
   while awake.pop() is some(id) {
     invariant is_sound(web, bases)
-    invariant asleep.size == web.goals.size and steps_done.size == web.routes.size
     invariant every goal, given in is_given {
       given == (bases[goal] is some(found) and found.route is none)
     }

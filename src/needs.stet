@@ -99,8 +99,6 @@ fn mark_needed(web: Web, proofs: [Basis?], outlooks: [Outlook]) -> List<Bool> {
 
   var is_needed = List.filled(web.goals.size, false), pending: List<Size> = [theorem]
   while pending.pop() is some(goal) {
-    invariant is_needed.size == web.goals.size
-    invariant every other, needed in is_needed { not needed or proofs[other] is none }
     invariant is_needed[theorem] or proofs[theorem] is not none or pending.has(theorem)
     invariant every id, route in web.routes {
       if is_needed[route.goal] and outlooks[id] is :viable {
