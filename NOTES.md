@@ -30,6 +30,7 @@
 - A solver that's killed while its worker lives has failed, unless the worker is also stopped within
   250 ms, as in a shutdown.
 - There's no time limit by default. A worker that's suspended, or whose solver hangs, keeps its claim.
+  One that's suspended in the instant of its turn at the journal holds up the others until it resumes.
 - Workers notice each other's results, and deaths, in about 100 ms.
 - What a solver leaves running is killed a second after it exits, and its answer still counts.
 - A claim can't have control characters, even tabs, or space around it.

@@ -62,7 +62,7 @@ Nothing checks the mathematics: each proof and route is taken on trust.
 - A claim counts as proved only by a route whose steps were all proved before it, and always counts
   once it has such a route. So if every route is valid, no false claim counts as proved.
 - Every unproved step of an open route counts as needed, and no proved claim does. A route is only
-  called dead for a step that's out of attempts and whose own routes are all dead. Which routes are
+  blocked by a step that's out of attempts and whose own routes are all blocked. Which routes are
   circular is only tested, and so is stopping just the solvers whose claims aren't needed.
 - A route that's added to the web keeps every step that was proposed, and no event removes it.
 - Given that a solver was interrupted or couldn't start, its worker records nothing. Telling that
