@@ -34,11 +34,7 @@ type Worker {
 pub fn run(folder: Path, solver: Solver) -> proof_web.Web {
   var worker = Worker.new(folder)
   while worker.needs.verdict() is :open and not tasks.is_canceled() {
-    if worker.take_goal() is some(lock) {
-      worker.attempt(solver, lock)
-    } else {
-      _ = tasks.sleep(poll_interval)
-    }
+    if worker.take_goal() is some(lock) { worker.attempt(solver, lock) } else { _ = pause() }
 
     worker.catch_up()
   }
@@ -89,9 +85,18 @@ fn Worker.attempt(edit self, solver: Solver, lock: Lock) {
   tasks.uncanceled(forever, () => @conclude(lock.goal, outcome))
 }
 
+// Waits until it's time to look for news again. Returns false if the task is canceled.
+fn pause() -> Bool { tasks.sleep(poll_interval) is :woke }
+
+spec fn was_canceled() -> Bool {
+  pause returned false or Journal.refresh failed io.Error { reason: :canceled, .. }
+}
+
 // Also returns if the task is canceled.
 fn Worker.wait_until_needless(edit self, goal: Size) {
-  while @needs.is_needed[goal] and tasks.sleep(poll_interval) is :woke {
+  claim if succeeds { not @needs.is_needed[goal] or was_canceled() }
+
+  while @needs.is_needed[goal] and pause() {
     @catch_up() catch io.Error { reason: :canceled, .. } { return }
   }
 }

@@ -161,6 +161,30 @@ test "a shared step is worked on until its last open route ends, and that isn't 
   })
 }
 
+test "a solver carries on when its goal is given a route, since it's still needed" {
+  with_theorem(() => {
+    worker = start_worker("T,5,proved")
+    wait(1s)
+    expect run_command("route w T A").exit_code == 0
+    wait(1s)
+    expect report() == "Open: T\n\n1. [ready] A\n2. [running] T\n   A route needs 1\n"
+    expect worker.wait_for_exit(5s) == 0 and worker.stderr() == "T: trying\nT: proved\n"
+  })
+}
+
+test "a solver carries on when a more promising route turns up" {
+  with_theorem(() => {
+    expect run_command("route w T A B").exit_code == 0
+    worker = start_worker("A,5,proved C,0,proved")
+    wait(1s)
+    expect run_command("route w T C").exit_code == 0
+    expect worker.wait_for_exit(5s) == 0
+    expect worker.stderr()
+      == "A: trying\nA: proved\nB: trying\nB: failed, because it gave up\n"
+        + "C: trying\nC: proved\n"
+  })
+}
+
 test "a dead worker's goal reopens, however often, without a failed attempt" {
   signal = each(unix.SignalKind.kill, :term, :int, :hup)
   with_theorem(() => {
