@@ -3,7 +3,9 @@ import exec
 import io
 import sim
 import unix
-import server/scenarios { CommandResult, HostProcess, read_file, run_command, start_command, wait }
+import server/scenarios {
+  CommandResult, HostProcess, main_host, read_file, run_command, start_command, wait,
+}
 import ./main
 
 with scenarios
@@ -214,6 +216,44 @@ test "a solver that dies just before its worker hasn't failed" {
     wait(1100ms)
     worker.signal(:term)
     expect worker.wait_for_exit(1s) == 143 and report() == "Open: T\n\n1. [ready] T\n"
+  })
+}
+
+// Keeps the workers from their turns at the journal for as long as `scene` runs.
+fn with_journal_held(scene: fn()) {
+  main_host().run_function(() => {
+    _turn = io.lock("w/journal")
+    scene()
+  })
+}
+
+test "an answer that has come is kept, though its worker is stopped before it can record it" {
+  signal = each(unix.SignalKind.term, :int, :hup)
+  (answer, recorded) =
+    each(("proved", "Proved: T"), ("route A", "A route needs 1"), ("gave-up", "1 attempt failed"))
+  with_theorem(() => {
+    worker = start_worker("'T,1,{answer}'")
+    wait(500ms)
+    with_journal_held(() => {
+      wait(1s)
+      worker.signal(signal)
+      wait(1s)
+    })
+
+    expect worker.wait_for_exit(1s) == Int(signal.exit_code())
+    expect report().contains(recorded) and asked() == "T"
+  })
+}
+
+test "a goal stays locked until its answer is recorded" {
+  with_theorem(() => {
+    workers = start_in_turn(["T,1,proved", "T,0,gave-up"])
+    with_journal_held(() => {
+      wait(2s)
+      expect locks.held("w", [0]) == [0]
+    })
+
+    expect workers.all(worker => worker.wait_for_exit(1s) == 0) and asked() == "T"
   })
 }
 
