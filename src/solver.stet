@@ -27,6 +27,12 @@ const shutdown_time = 250ms
 pub fn Solver.run(self, question: Str, lock: Lock) -> Outcome {
   // With a copy of the lock, the goal stays locked until the solver and all that it started are
   // gone, even if the worker is killed.
+  claim before exec.run_streaming(_, start) {
+    any Exec.from_file(file, _) returned :ok(descriptor) {
+      file == lock.file.handle and start.extra_fds == [descriptor.id()]
+    }
+  }
+
   lock_copy = match Exec.from_file(lock.file.handle, 0) {
     :ok(descriptor) => descriptor
     :failed(e) => return :cannot_run("{e}")

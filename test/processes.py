@@ -58,6 +58,29 @@ def test_a_dead_worker_takes_its_solver_along_and_costs_no_attempt():
         assert run("report", "dead").stdout == "Open: T\n\n1. [ready] T\n"
 
 
+def test_a_solver_that_outlives_its_worker_keeps_its_claim():
+    run("init", "orphan", "T", "--attempts", "1")
+    helper = "echo $PPID > keeper; mv keeper keeper.pid; timeout 50 flock -s gate true"
+    with open("gate", "w") as gate:
+        fcntl.flock(gate, fcntl.LOCK_EX)
+        first = start_worker("orphan", f"({helper}) & wait")
+        wait_until(lambda: os.path.exists("keeper.pid"))
+
+        # The solver's parent would clean up after the worker, so kill both, as `pkill -f` might.
+        first.send_signal(signal.SIGSTOP)
+        with open("keeper.pid") as keeper:
+            os.kill(int(keeper.read()), signal.SIGKILL)
+        first.kill()
+        first.wait(30)
+
+        second = start_worker("orphan", "touch second.started; echo proved")
+        time.sleep(0.5)
+        assert run("report", "orphan").stdout == "Open: T\n\n1. [running] T\n"
+        assert not os.path.exists("second.started")
+
+    assert second.wait(30) == 0
+
+
 def test_needless_work_is_stopped_with_all_that_it_started():
     run("init", "race", "T")
     run("route", "race", "T", "slow")
