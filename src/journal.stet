@@ -65,6 +65,16 @@ pub fn Journal.refresh(edit self) { @bookmark = @take_turn().into_bookmark() }
 
 // Returns once the event is on the disk. If this fails, the web may be ahead of the file, so stop.
 pub fn Journal.record(edit self, event: Event) {
+  claim before io.Appender.add(_, _) {
+    Journal.take_turn returned _
+      and after Journal.take_turn(_) returned _ { io.File.sync returned _ }
+  }
+
+  claim if succeeds { io.Appender.add returned _ }
+  claim if succeeds {
+    after io.Appender.add(_, _) returned _ { io.Appender.sync returned _ }
+  }
+
   var log = @take_turn()
   @web.apply(event)
 

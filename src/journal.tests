@@ -41,6 +41,40 @@ test "an unfinished end is ignored, and the next writer drops it" {
   expect open("w").line_count == 3 and open("w").web == journal.web
 }
 
+// Each line is longer than a sector, so that a power cut can tear it.
+fn long_failure(goal: Statement) -> Event {
+  :failed(proof_web.Failed { goal, reason: "no luck. ".repeat(70) })
+}
+
+test "a power cut loses nothing that was recorded, even just after another writer was killed" {
+  var journal = started()
+
+  // The killed writer has added its line, or a part of it, but hasn't synced that.
+  line = framed(json.encode(long_failure("A")))
+  io.open_to_write("w/journal").add(line[..each(line.size, line.size - 1)])
+
+  Disk.power_loss_after = each(0..6)
+  is_recorded = {
+    journal.record(long_failure("B"))
+    true
+  } catch io.Error(_) {
+    false
+  }
+
+  Disk.restart(each(0..40))
+  web = open("w").web
+  expect web.routes.size == 1
+  if is_recorded { expect web == journal.web }
+}
+
+test "any event reads back as it was recorded" (routes: List<proof_web.Proposal>, reason: Text) {
+  var journal = started()
+  journal.record(:proposed(proof_web.Proposed { goal: "A", routes }))
+  journal.record(:retried)
+  journal.record(:failed(proof_web.Failed { goal: "B", reason }))
+  expect open("w").web == journal.web and open("w").line_count == 5
+}
+
 test "damage before the last line is reported, and nothing is dropped" {
   var journal = started()
   journal.record(failure("A"))
