@@ -15,7 +15,8 @@
 2. Work is canceled only when no open route needs it.
 3. A dead worker's claim reopens without counting as a failed attempt.
 4. No two solvers work on the same claim at once.
-5. A result that was recorded is never lost, whoever is killed and whenever the power fails.
+5. A result that was recorded, or shown in a report, is never lost, whoever is killed and whenever
+   the power fails.
 6. Workers don't give up, or wait forever, while there's a claim to try that could finish the proof.
 
 ## Other rules that a user would notice

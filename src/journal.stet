@@ -60,6 +60,14 @@ pub fn open(folder: Path) -> Journal {
   journal
 }
 
+// Makes all that has been read durable, since its writer may have been killed before it could.
+pub fn sync(folder: Path) {
+  claim if succeeds { io.sync called }
+
+  // Some read-only file systems refuse, but have nothing to save.
+  io.sync(path_in(folder)) catch io.Error { reason: :read_only | :unsupported, .. } {}
+}
+
 // Reads what other processes have recorded.
 pub fn Journal.refresh(edit self) { @bookmark = @take_turn().into_bookmark() }
 

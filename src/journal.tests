@@ -100,3 +100,9 @@ test "a process doesn't write to another journal that has taken the place of its
 
   expect journal.record(failure("A")) fails Problem.replaced
 }
+
+test "a journal can be read and synced on a read-only file system" {
+  _ = started()
+  Disk.sync_yielding.answer_next(:failed(each(system.FsError.read_only, :unsupported)))
+  expect sync("w") succeeds
+}

@@ -78,6 +78,9 @@ fn work(folder: Path, chosen: Solver) -> u8 {
 }
 
 fn print_report(folder: Path, web: Web) -> u8 {
+  claim before io.write_stdout(_) { journal.sync(folder) returned _ }
+
+  journal.sync(folder)
   needs = Needs.of(web)
   busy = locks.held(folder, needs.needed_goals())
   io.write_stdout(report.text(web, needs, busy))

@@ -1,5 +1,7 @@
 // These tests run the real main on a simulated machine.
-import server/scenarios { CommandResult, check_all_or_nothing, check_concurrent, run_command }
+import server/scenarios {
+  CommandResult, check_all_or_nothing, check_concurrent, main_host, power_loss, run_command,
+}
 
 with scenarios
 
@@ -68,4 +70,18 @@ test "two commands at once act as if one ran after the other" (
 test "whatever fails, a change is made whole or not at all" {
   command = each("route w T A B", "init x U")
   with_theorem(() => check_all_or_nothing(command, reads: ["report w", "report x"]))
+}
+
+test "a proof that was reported outlasts a power cut, though its writer died before syncing it" {
+  command = each("report w", "work w --solver solver")
+  with_theorem(() => {
+    main_host().run_function(() => {
+      io.open_to_write("w/journal")
+        .add(`d7384562 {"event":"proposed","goal":"T","routes":[{"steps":[]}]}` + "\n")
+    })
+
+    expect run_command(command).exit_code == 0
+    power_loss()
+    expect run_command("report w").exit_code == 0
+  })
 }
