@@ -39,12 +39,23 @@ pub type Web {
 }
   claim @goals.size > theorem
   claim every statement, goal in @ids { goal < @goals.size and @goals[goal].statement == statement }
+  claim every id, goal in @goals { @ids.get(goal.statement) == id }
   claim every id, route in @routes {
     route.goal < @goals.size and @goals[route.goal].routes.has(id)
   }
   claim every route in @routes {
     every step in route.steps { step < @goals.size }
   }
+  claim every at, goal in @goals {
+    every id in goal.routes { id < @routes.size and @routes[id].goal == at }
+  }
+  claim every key in @route_keys {
+    any route in @routes { route.goal == key.0 and has_same_steps(route.steps, key.1) }
+  }
+
+spec fn has_same_steps(some_steps: [Size], others: [Size]) -> Bool {
+  (every step in some_steps { others.has(step) }) and every step in others { some_steps.has(step) }
+}
 
 pub data UnknownGoal { statement: Statement }
 
@@ -53,6 +64,9 @@ pub UnknownGoal is Shown {
 }
 
 pub fn Web.new(statement: Statement, max_failures: Attempts) -> Web {
+  claim result.goals == [Goal { statement }] and result.routes.is_empty()
+  claim result.max_failures == max_failures
+
   var ids = Map<Text, Size>()
   ids[statement] = theorem
   Web { max_failures, goals: [Goal { statement }], ids }
@@ -69,14 +83,82 @@ pub fn Web.has_attempts_left(self, goal: Size) -> Bool {
 // A route that assumes its own goal can never be of use, whatever else is proved.
 pub fn Proposal.assumes(self, statement: Str) -> Bool { @steps.any(step => step == statement) }
 
+// The route has the steps that were proposed, and no others. One that lost a step would prove too
+// much, and one that gained a step too little.
+spec fn is_as_proposed(goals: [Goal], route: Route, goal: Str, proposal: Proposal) -> Bool {
+  route.goal < goals.size
+    and goals[route.goal].statement == goal
+    and every step in route.steps {
+      step < goals.size and proposal.steps.has(goals[step].statement)
+    }
+    and every statement in proposal.steps {
+      any step in route.steps { step < goals.size and goals[step].statement == statement }
+    }
+}
+
+// The goals that there were keep their statements and their failures, and new ones have none.
+spec fn only_adds_goals(before: [Goal], after: [Goal]) -> Bool {
+  before.size <= after.size and every id, goal in after {
+    if id < before.size {
+      goal.statement == before[id].statement and goal.failures == before[id].failures
+    } else {
+      goal.failures.is_empty()
+    }
+  }
+}
+
 pub fn Web.apply(edit self, event: Event) {
-  claim (old @routes).is_prefix_of(@routes)
-  claim if event is not :proposed(_) { @routes == old @routes }
+  claim succeeds == match event {
+    :proposed(proposed) => any goal in old @goals { goal.statement == proposed.goal }
+    :failed(failed) => any goal in old @goals { goal.statement == failed.goal }
+    :retried => true
+  }
+
+  claim if fails { identical(self, old self) }
+  claim @max_failures == old @max_failures and (old @routes).is_prefix_of(@routes)
+
+  // Each route that's added was proposed, and each that was proposed is there.
+  claim every id in (old @routes).size..@routes.size {
+    event is :proposed(proposed) and any proposal in proposed.routes {
+      is_as_proposed(@goals, @routes[id], proposed.goal, proposal)
+    }
+  }
+
+  claim if succeeds and event is :proposed(proposed) {
+    every proposal in proposed.routes {
+      proposal.steps.has(proposed.goal)
+        or any route in @routes { is_as_proposed(@goals, route, proposed.goal, proposal) }
+    }
+  }
+
+  // A failure counts once, against its own goal alone, until a retry.
+  claim if event is :proposed(_) {
+    only_adds_goals(old @goals, @goals)
+  } else {
+    @goals.size == (old @goals).size and every id, before in old @goals {
+      @goals[id].statement == before.statement
+        and @goals[id].failures == match event {
+          :failed(failed) if failed.goal == before.statement => before.failures + [failed.reason]
+          :retried => []
+          else => before.failures
+        }
+    }
+  }
 
   match event {
     :proposed(proposed) => {
       goal = @find(proposed.goal)
-      for proposal in proposed.routes {
+      for at, proposal in proposed.routes {
+        invariant only_adds_goals(old @goals, @goals) and (old @routes).is_prefix_of(@routes)
+        invariant every id in (old @routes).size..@routes.size {
+          any done in proposed.routes { is_as_proposed(@goals, @routes[id], proposed.goal, done) }
+        }
+
+        invariant every done in proposed.routes[..at] {
+          done.steps.has(proposed.goal)
+            or any route in @routes { is_as_proposed(@goals, route, proposed.goal, done) }
+        }
+
         if not proposal.assumes(proposed.goal) { @add_route(goal, proposal) }
       }
     }
@@ -91,13 +173,13 @@ pub fn Web.apply(edit self, event: Event) {
 // Does nothing if the goal already has a route with the same steps, in any order.
 fn Web.add_route(edit self, goal: Size, proposal: Proposal) {
   require goal < @goals.size
-  claim (old @routes).is_prefix_of(@routes) and (old @goals).size <= @goals.size
-
-  // A route that lost a step would prove too much.
+  claim (old @routes).is_prefix_of(@routes) and only_adds_goals(old @goals, @goals)
   claim every id in (old @routes).size..@routes.size {
-    @routes[id].goal == goal and every statement in proposal.steps {
-      any step in @routes[id].steps { @goals[step].statement == statement }
-    }
+    is_as_proposed(@goals, @routes[id], @goals[goal].statement, proposal)
+  }
+
+  claim any route in @routes {
+    is_as_proposed(@goals, route, @goals[goal].statement, proposal)
   }
 
   var steps = Set<Size>()
@@ -106,15 +188,29 @@ fn Web.add_route(edit self, goal: Size, proposal: Proposal) {
       @ids.get(done) is some(step) and steps.has(step)
     }
 
-    invariant goal < @goals.size and every step in steps { step < @goals.size }
+    invariant only_adds_goals(old @goals, @goals)
+    invariant every step in steps {
+      step < @goals.size and proposal.steps.has(@goals[step].statement)
+    }
 
     steps.add(@find_or_add(statement))
   }
 
-  if not @route_keys.add((goal, steps.keys().sorted())) { return }
+  route = Route { goal, steps: steps.keys(), note: proposal.note }
+  sorted_steps = route.steps.sorted()
+  prove has_same_steps(route.steps, sorted_steps)
+  prove is_as_proposed(@goals, route, @goals[goal].statement, proposal)
+  prove every known in @routes {
+    if known.goal == goal and has_same_steps(known.steps, sorted_steps) {
+      is_as_proposed(@goals, known, @goals[goal].statement, proposal)
+    }
+  }
+
+  if not @route_keys.add((goal, sorted_steps)) { return }
 
   @goals[goal].routes.push(@routes.size)
-  @routes.push(Route { goal, steps: steps.keys(), note: proposal.note })
+  @routes.push(route)
+  prove is_as_proposed(@goals, @routes[@routes.size - 1], @goals[goal].statement, proposal)
 }
 
 fn Web.find_or_add(edit self, statement: Statement) -> Size {
