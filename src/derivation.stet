@@ -28,12 +28,64 @@ pub spec fn assumes_nothing(bases: [Basis?]) -> Bool {
   }
 }
 
+// An argument that the attempts that are left could finish. It only assumes goals that may be
+// tried.
+pub spec fn is_plan(web: Web, bases: [Basis?]) -> Bool {
+  is_sound(web, bases) and every goal, basis in bases {
+    if basis is some(found) and found.route is none {
+      web.goals[goal].failures.size < web.max_failures
+    }
+  }
+}
+
+// The spec's rule: some argument for the goal assumes nothing, and doesn't run in a circle.
+pub spec fn has_proof(web: Web, goal: Size) -> Bool {
+  any bases: List<Basis?> {
+    is_sound(web, bases) and assumes_nothing(bases) and bases.get(goal) is some(some(_))
+  }
+}
+
+pub spec fn has_plan(web: Web, goal: Size) -> Bool {
+  any bases: List<Basis?> { is_plan(web, bases) and bases.get(goal) is some(some(_)) }
+}
+
 // Returns the proof of each goal that has one.
 pub fn proofs(web: Web) -> List<Basis?> {
   claim is_sound(web, result) and assumes_nothing(result)
   claim is_complete(web, result)
+  claim every goal, basis in result { (basis is not none) == has_proof(web, goal) }
 
-  derive(web, List.filled(web.goals.size, false))
+  found = derive(web, List.filled(web.goals.size, false))
+  prove every bases: List<Basis?> {
+    if is_sound(web, bases) and assumes_nothing(bases) { is_within(bases, found) }
+  } by {
+    nothing_is_missed(web, bases, found)
+  }
+
+  found
+}
+
+// Returns which goals would be proved if every attempt that's left succeeded.
+pub fn possible_goals(web: Web) -> List<Bool> {
+  claim result.size == web.goals.size
+  claim every goal, possible in result { possible == has_plan(web, goal) }
+  claim every goal, possible in result {
+    possible or web.goals[goal].failures.size >= web.max_failures
+  }
+
+  claim every route in web.routes {
+    result[route.goal] or any step in route.steps { not result[step] }
+  }
+
+  found = derive(web, List<Bool>.filled_by(web.goals.size, goal => web.has_attempts_left(goal)))
+  prove is_plan(web, found)
+  prove every bases: List<Basis?> {
+    if is_plan(web, bases) { is_within(bases, found) }
+  } by {
+    nothing_is_missed(web, bases, found)
+  }
+
+  found.map(basis => basis is not none)
 }
 
 // Returns a basis for each goal that is given or follows. Each route sleeps on its first step that
@@ -108,6 +160,41 @@ pub proof fn only_truths_are_proved(web: Web, bases: [Basis?], is_true: [Bool], 
   if bases[goal]?.route is some(id) {
     prove every step in web.routes[id].steps { is_true[step] } by {
       only_truths_are_proved(web, bases, is_true, step)
+    }
+  }
+}
+
+pub spec fn is_within(bases: [Basis?], others: [Basis?]) -> Bool {
+  bases.size == others.size
+    and every goal, basis in bases { basis is none or others[goal] is not none }
+}
+
+// Whatever one argument reaches is in a complete one that has all of its assumptions.
+pub proof fn nothing_is_missed(web: Web, bases: [Basis?], complete: [Basis?]) {
+  require is_sound(web, bases), is_complete(web, complete)
+  require every goal, basis in bases {
+    if basis is some(found) and found.route is none { complete[goal] is not none }
+  }
+
+  claim is_within(bases, complete)
+
+  prove every goal, basis in bases { basis is none or complete[goal] is not none } by {
+    goal_is_not_missed(web, bases, complete, goal)
+  }
+}
+
+proof fn goal_is_not_missed(web: Web, bases: [Basis?], complete: [Basis?], goal: Size) {
+  require is_sound(web, bases), is_complete(web, complete), goal < bases.size
+  require every other, basis in bases {
+    if basis is some(found) and found.route is none { complete[other] is not none }
+  }
+
+  claim bases[goal] is none or complete[goal] is not none
+  decreases bases[goal]?.rank else 0
+
+  if bases[goal]?.route is some(id) {
+    prove every step in web.routes[id].steps { complete[step] is not none } by {
+      goal_is_not_missed(web, bases, complete, step)
     }
   }
 }

@@ -4,7 +4,7 @@ import io
 import sockets
 import ./journal
 import ./locks
-import ./needs { Needs, Verdict }
+import ./needs { Needs, Verdict, is_verdict_on }
 import ./proof_web { Attempts, Proposal, Proposed, Statement, Web }
 import ./report
 import ./solver { Solver }
@@ -51,6 +51,12 @@ table exit_code(verdict: Verdict) -> u8 {
   :open    => 3
 }
 
+spec fn is_exit_code_for(web: Web, code: u8) -> Bool {
+  (code == 0 and is_verdict_on(web, :proved))
+    or (code == 1 and is_verdict_on(web, :blocked))
+    or (code == 3 and is_verdict_on(web, :open))
+}
+
 fn add_route(folder: Path, goal: Statement, proposal: Proposal) -> u8 {
   var shared_web = journal.open(folder)
   if proposal.assumes(goal) {
@@ -79,6 +85,13 @@ fn work(folder: Path, chosen: Solver) -> u8 {
 
 fn print_report(folder: Path, web: Web) -> u8 {
   claim before io.write_stdout(_) { journal.sync(folder) returned _ }
+  claim before io.write_stdout(printed) {
+    any verdict: Verdict {
+      is_verdict_on(web, verdict) and printed.starts_with(report.heading(verdict))
+    }
+  }
+
+  claim if succeeds { io.write_stdout returned _ and is_exit_code_for(web, result) }
 
   journal.sync(folder)
   needs = Needs.of(web)
@@ -108,6 +121,15 @@ fn run(command: Command) -> u8 {
 }
 
 fn main() -> u8 {
+  claim after cli.read<Command>(_, _, _, _, _) returned :report(_) {
+    result == trouble
+      or any journal.open(_) returned opened { is_exit_code_for(opened.web, result) }
+  }
+
+  claim after cli.read<Command>(_, _, _, _, _) returned :work(_, _, _) {
+    result == trouble or any worker.run(_, _) returned web { is_exit_code_for(web, result) }
+  }
+
   command = cli.read<Command>("proofweb") catch e { return cli.report(e) }
   run(command) catch e { io.report(trouble, "proofweb: {e}") }
 }

@@ -1,6 +1,6 @@
 // Works out which routes are still open, and so which goals still matter.
 import graph { Components, Dominators, Graph }
-import ./derivation { Basis }
+import ./derivation { Basis, has_plan, has_proof }
 import ./proof_web { Route, Web, theorem }
 
 pub type Outlook =
@@ -35,7 +35,16 @@ spec fn covers_open_routes(
     }
 }
 
+pub spec fn is_verdict_on(web: Web, verdict: Verdict) -> Bool {
+  match verdict {
+    :proved => has_proof(web, theorem)
+    :open => not has_proof(web, theorem) and has_plan(web, theorem)
+    :blocked => not has_proof(web, theorem) and not has_plan(web, theorem)
+  }
+}
+
 pub fn Needs.of(web: Web) -> Needs {
+  claim is_verdict_on(web, result.verdict())
   claim derivation.is_sound(web, result.proofs) and derivation.assumes_nothing(result.proofs)
   claim derivation.is_complete(web, result.proofs)
   claim covers_open_routes(web, result.proofs, result.outlooks, result.is_needed)
@@ -60,7 +69,9 @@ pub fn Needs.of(web: Web) -> Needs {
     proofs[goal] is not none or web.has_attempts_left(goal)
   })
 
-  is_possible = derivation.derive(web, is_given).map(basis => basis is not none)
+  is_possible = derivation.possible_goals(web)
+  prove derivation.is_plan(web, proofs)
+  prove every goal, basis in proofs { basis is none or has_plan(web, goal) }
   is_dead = web.routes.map(route => route.steps.any(step => not is_possible[step]))
   circles = Circles.of(web, proofs, is_given, is_dead)
   outlooks = List<Outlook>.filled_by(web.routes.size, id => {

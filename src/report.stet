@@ -3,11 +3,21 @@
 import graph { Graph }
 import printf
 import ./agenda
-import ./needs { Needs }
+import ./needs { Needs, Verdict }
 import ./proof_web { Route, Web, theorem }
+
+pub spec fn heading(verdict: Verdict) -> [u8] {
+  match verdict {
+    :proved => "Proved: "
+    :open => "Open: "
+    :blocked => "Blocked: "
+  }
+}
 
 // `busy` are the goals that solvers are working on.
 pub fn text(web: Web, needs: Needs, busy: [Size]) -> Text {
+  claim result.starts_with(heading(needs.verdict()))
+
   statement = web.goals[theorem].statement
   match needs.verdict() {
     :proved => "Proved: {statement}\n\n" + outline(web, needs)
