@@ -1,4 +1,4 @@
-import ./sketches { Stroke, all_goals, drawn, follows, names, sketch }
+import ./sketches { Stroke, all_goals, consequences, drawn, follows, grown, names, sketch }
 
 fn needed_in(text: Str) -> Text {
   web = sketch(text)
@@ -98,4 +98,54 @@ test "a route is circular just when it can't do without what its goal is for" (
     above = all_goals(web).filter(goal => not has_way(web, needs, theorem, route.goal, [goal]))
     expect needs.is_open(web, id) == route.steps.all(step => follows(web, step, untried, above))
   }
+}
+
+// The unproved goals that the chosen routes lead to from the theorem, without passing `avoided`.
+fn reached(web: Web, proved: Set<Size>, avoided: Size?, is_chosen: fn(Size) -> Bool) -> Set<Size> {
+  var found = Set<Size>(), pending: List<Size> = [theorem]
+  while pending.pop() is some(goal) {
+    if goal == avoided or proved.has(goal) or not found.add(goal) { continue }
+    for id in web.goals[goal].routes {
+      if is_chosen(id) { pending.extend(web.routes[id].steps) }
+    }
+  }
+
+  found
+}
+
+// The rules of NOTES.md, with no thought for speed.
+fn plain_outlooks(web: Web) -> List<Outlook> {
+  untried = all_goals(web).filter(goal => web.goals[goal].failures.size < 2)
+  (proved, possible) = (consequences(web, []), consequences(web, untried))
+  is_live = web.routes.map(route => route.steps.all(step => possible.has(step)))
+  below = reached(web, proved, none, id => is_live[id])
+  without = all_goals(web).map(goal => reached(web, proved, goal, id => is_live[id]))
+  List<Outlook>.filled_by(web.routes.size, id => {
+    route = web.routes[id]
+    if not is_live[id] { return :dead }
+    if not below.has(route.goal) { return :viable }
+    above = all_goals(web).filter(goal => not without[goal].has(route.goal))
+    usable = consequences(web, untried, above)
+    if route.steps.all(step => usable.has(step)) { :viable } else { :circular }
+  })
+}
+
+test "on larger webs, routes and needs agree with a plain model" (seed: Int) {
+  for variant in 0..5 {
+    web = grown(seed +% variant)
+    (needs, outlooks) = (Needs.of(web), plain_outlooks(web))
+    expect needs.outlooks == outlooks
+    if needs.verdict() is :blocked { continue }
+    expect Set.of(needs.needed_goals())
+      == reached(web, consequences(web, []), none, id => outlooks[id] is :viable)
+  }
+}
+
+test "grown webs are often large and open, with every kind of route" {
+  useful = List<Web>.filled_by(100, seed => grown(seed)).count(web => {
+    needs = Needs.of(web)
+    needs.needed_goals().size > 12 and Outlook.all.all(outlook => needs.outlooks.has(outlook))
+  })
+
+  expect useful >= 15
 }

@@ -1,4 +1,5 @@
 // Short ways for tests to make a web.
+import random
 import ./proof_web { Event, Failed, Proposal, Proposed, Statement, Web }
 
 pub fn route(goal: Str, steps: [Str]) -> Event {
@@ -62,6 +63,51 @@ pub fn drawn(strokes: [Stroke]) -> Web {
 }
 
 fn known(web: Web, name: Name) -> Text { web.goals[Int(name) % web.goals.size].statement }
+
+// Makes a web of up to `max_goals` goals, with up to five steps to a route. Each seed has its own
+// mix of depth, loops and failures, and the theorem is seldom settled.
+pub fn grown(seed: Int, max_goals: Size = 40) -> Web {
+  var rng = random.new(seed), web = Web.new("0", 2)
+  (max_steps, spread) = (1 + rng.below(5), 2 + rng.below(max_goals))
+  for _ in 0..max_goals / 2 + rng.below(2 * max_goals) {
+    count = web.goals.size
+    goal = count - 1 - rng.below(min(count, spread))
+    steps = List<Text>.filled_by(1 + rng.below(max_steps), at => {
+      is_new = count + at < max_goals and rng.below(2) == 0
+      step = if is_new { count + at } else { count - 1 - rng.below(min(count, 2 * spread)) }
+      if is_new { "{step}" } else { web.goals[step].statement }
+    })
+
+    web.apply(route(web.goals[goal].statement, steps.map(step => step[..])))
+  }
+
+  (failing, proving) = (rng.below(90), rng.below(10))
+  for goal in copy web.goals {
+    for _ in 0..2 {
+      if rng.below(100) < failing { web.apply(failure(goal.statement)) }
+    }
+
+    if rng.below(100) < proving { web.apply(route(goal.statement, [])) }
+  }
+
+  web
+}
+
+// Returns the goals that follow from the assumed ones without any of the banned ones. Unlike
+// `follows`, this is quick enough for a grown web.
+pub fn consequences(web: Web, assumed: [Size], banned: [Size] = []) -> Set<Size> {
+  var found = Set.of(assumed.filter(goal => not banned.has(goal)))
+  loop {
+    count = found.size
+    for each in web.routes {
+      if not banned.has(each.goal) and each.steps.all(step => found.has(step)) {
+        found.add(each.goal)
+      }
+    }
+
+    if found.size == count { return found }
+  }
+}
 
 // The spec's rule, word for word: a goal is proved when every step of one route is proved without
 // relying on the goal itself. `above` are the goals that this one is wanted for.
