@@ -1,6 +1,7 @@
 // Works out which routes are still open, and so which goals still matter.
-import graph { Components, Dominators, Graph }
+import graph { Components, Graph }
 import ./derivation { Basis, has_plan, has_proof }
+import ./dominance { Dominance, Edge }
 import ./proof_web { Route, Web, theorem }
 
 pub type Outlook =
@@ -153,12 +154,26 @@ pub fn unproved_steps(web: Web, proofs: [Basis?], is_chosen: fn(Size) -> Bool) -
 // Finds circular routes. If every way from the theorem to a goal passes through another goal, its
 // *dominator*, then a proof of it that relies on that dominator is as useless as one that relies
 // on itself.
-type Circles { dominators: Dominators, components: Components, is_given: [Bool], is_dead: [Bool] }
+type Circles { dominators: Dominance, components: Components, is_given: [Bool], is_dead: [Bool] }
 
 fn Circles.of(web: Web, proofs: [Basis?], is_given: [Bool], is_dead: [Bool]) -> Circles {
-  links = unproved_steps(web, proofs, id => not is_dead[id])
+  edges = live_edges(web, proofs, is_dead)
+  links = Graph.from_edges(web.goals.size, edges) else panic("the web has over 2^30 steps")
   components = links.strongly_connected_components()
-  Circles { dominators: links.dominators(theorem), components, is_given, is_dead }
+  Circles { dominators: Dominance.of(links, edges, theorem), components, is_given, is_dead }
+}
+
+// Returns an edge from each unproved goal to each unproved step of its routes that aren't dead.
+fn live_edges(web: Web, proofs: [Basis?], is_dead: [Bool]) -> List<Edge> {
+  var edges = List<Edge>()
+  for id, route in web.routes {
+    if is_dead[id] or proofs[route.goal] is not none { continue }
+    for step in route.steps {
+      if proofs[step] is none { edges.push((route.goal, step)) }
+    }
+  }
+
+  edges
 }
 
 // Whether a route that isn't dead is circular.
