@@ -1,5 +1,5 @@
 // Works out which goals follow from others by the web's routes, without arguing in a circle.
-import ./proof_web { Web }
+import ./proof_web { Web, theorem }
 
 // Why a goal follows. It has no route if it was given. That route's steps all have lower ranks.
 pub data Basis { route: Size?, rank: Size }
@@ -45,15 +45,46 @@ pub spec fn has_proof(web: Web, goal: Size) -> Bool {
   }
 }
 
+pub spec fn is_exact(web: Web, proofs: [Basis?]) -> Bool {
+  proofs.size == web.goals.size
+    and every goal, basis in proofs { (basis is not none) == has_proof(web, goal) }
+}
+
 pub spec fn has_plan(web: Web, goal: Size) -> Bool {
   any bases: List<Basis?> { is_plan(web, bases) and bases.get(goal) is some(some(_)) }
+}
+
+// A way down from the theorem by a plan's routes, through goals that have no proof yet.
+pub spec fn is_way_down(web: Web, plan: [Basis?], way: [Size]) -> Bool {
+  is_plan(web, plan)
+    and way.first() == theorem
+    and (every goal in way { plan.get(goal) is some(some(_)) and not has_proof(web, goal) })
+    and every at in 1..way.size {
+      plan[way[at - 1]]?.route is some(id) and web.routes[id].steps.has(way[at])
+    }
+}
+
+// Some argument that could still prove the theorem has this goal left to prove.
+pub spec fn goal_could_help(web: Web, goal: Size) -> Bool {
+  any plan: List<Basis?> {
+    any way: List<Size> { is_way_down(web, plan, way) and way.has(goal) }
+  }
+}
+
+// Some argument that could still prove the theorem has this route left to finish.
+pub spec fn route_could_help(web: Web, id: Size) -> Bool {
+  any plan: List<Basis?> {
+    any way: List<Size> {
+      is_way_down(web, plan, way) and any goal in way { plan[goal]?.route == id }
+    }
+  }
 }
 
 // Returns the proof of each goal that has one.
 pub fn proofs(web: Web) -> List<Basis?> {
   claim is_sound(web, result) and assumes_nothing(result)
   claim is_complete(web, result)
-  claim every goal, basis in result { (basis is not none) == has_proof(web, goal) }
+  claim is_exact(web, result)
 
   found = derive(web, List.filled(web.goals.size, false))
   prove every bases: List<Basis?> {

@@ -21,18 +21,20 @@ pub fn Dominance.dominates(self, above: Int, below: Int) -> Bool {
     and start <= place <= end
 }
 
-// There's no way around a dominator. Nothing is above the entry, and whatever is above an edge's
-// target is at or above its source.
+// Whatever is above the target is at or above the source.
+pub spec fn Dominance.holds_along(self, source: Int, target: Int) -> Bool {
+  if @dominates(source, source) {
+    @dominates(target, target) and every above: Int {
+      if @dominates(above, target) { above == target or @dominates(above, source) }
+    }
+  }
+}
+
+// There's no way around a dominator, by starting below it or by following an edge.
 pub spec fn Dominance.holds_for(self, edges: [Edge], entry: Int) -> Bool {
   @dominates(entry, entry)
     and (every above: Int { not @dominates(above, entry) or above == entry })
-    and every edge in edges {
-      if @dominates(edge.0, edge.0) {
-        @dominates(edge.1, edge.1) and every above: Int {
-          if @dominates(above, edge.1) { above == edge.1 or @dominates(above, edge.0) }
-        }
-      }
-    }
+    and every edge in edges { @holds_along(edge.0, edge.1) }
 }
 
 // `links` is the graph of `edges`.

@@ -1,7 +1,7 @@
 // Works out which routes are still open, and so which goals still matter.
 import graph { Graph }
-import ./circles { Circles }
-import ./derivation { Basis, has_plan, has_proof }
+import ./circles
+import ./derivation { Basis, goal_could_help, has_plan, has_proof, is_way_down, route_could_help }
 import ./proof_web { Web, theorem }
 
 pub type Outlook =
@@ -36,6 +36,19 @@ spec fn covers_open_routes(
     }
 }
 
+// The goal is the theorem, or a step of a viable route to a needed goal.
+spec fn is_wanted(web: Web, outlooks: [Outlook], is_needed: [Bool], goal: Size) -> Bool {
+  goal == theorem or any id, route in web.routes {
+    is_needed.get(route.goal) == true
+      and outlooks.get(id) is some(:viable)
+      and route.steps.has(goal)
+  }
+}
+
+spec fn are_all_wanted(web: Web, outlooks: [Outlook], is_needed: [Bool]) -> Bool {
+  every goal, needed in is_needed { not needed or is_wanted(web, outlooks, is_needed, goal) }
+}
+
 pub spec fn is_verdict_on(web: Web, verdict: Verdict) -> Bool {
   match verdict {
     :proved => has_proof(web, theorem)
@@ -46,6 +59,13 @@ pub spec fn is_verdict_on(web: Web, verdict: Verdict) -> Bool {
 
 pub fn Needs.of(web: Web) -> Needs {
   claim is_verdict_on(web, result.verdict())
+
+  // Nothing is dropped that could still be part of the theorem's proof, however circles are found.
+  claim every goal, needed in result.is_needed { needed or not goal_could_help(web, goal) }
+  claim every id, outlook in result.outlooks { outlook is :viable or not route_could_help(web, id) }
+
+  // And nothing is needed but for the sake of an open route.
+  claim are_all_wanted(web, result.outlooks, result.is_needed)
   claim derivation.is_sound(web, result.proofs) and derivation.assumes_nothing(result.proofs)
   claim derivation.is_complete(web, result.proofs)
   claim covers_open_routes(web, result.proofs, result.outlooks, result.is_needed)
@@ -74,9 +94,9 @@ pub fn Needs.of(web: Web) -> Needs {
   prove derivation.is_plan(web, proofs)
   prove every goal, basis in proofs { basis is none or has_plan(web, goal) }
   is_dead = web.routes.map(route => route.steps.any(step => not is_possible[step]))
-  circles = Circles.of(web, proofs, is_given, is_dead)
+  is_circular = circles.find(web, proofs, is_given, is_dead)
   outlooks = List<Outlook>.filled_by(web.routes.size, id => {
-    if is_dead[id] { :dead } else if circles.has(web, web.routes[id]) { :circular } else { :viable }
+    if is_dead[id] { :dead } else if is_circular[id] { :circular } else { :viable }
   })
 
   is_needed = if is_possible[theorem] {
@@ -85,7 +105,41 @@ pub fn Needs.of(web: Web) -> Needs {
     List.filled(web.goals.size, false)
   }
 
+  prove every id, outlook in outlooks { outlook is :viable or not route_could_help(web, id) }
+  prove every plan: List<Basis?> {
+    every way: List<Size> {
+      if is_way_down(web, plan, way) {
+        every at in 0..way.size { is_needed[way[at]] }
+      }
+    }
+  } by {
+    prove every at in 0..way.size { is_needed[way[at]] } by {
+      way_is_needed(web, proofs, outlooks, is_needed, plan, way, at)
+    }
+  }
+
   Needs { proofs, is_possible, outlooks, is_needed }
+}
+
+proof fn way_is_needed(
+  web: Web,
+  proofs: [Basis?],
+  outlooks: [Outlook],
+  is_needed: [Bool],
+  plan: List<Basis?>,
+  way: List<Size>,
+  at: Size,
+) {
+  require derivation.is_exact(web, proofs), covers_open_routes(web, proofs, outlooks, is_needed)
+  require every id, outlook in outlooks { outlook is :viable or not route_could_help(web, id) }
+  require is_way_down(web, plan, way), at < way.size, is_needed[theorem]
+  claim is_needed[way[at]]
+  decreases at
+
+  if at > 0 and plan[way[at - 1]]?.route is some(id) {
+    way_is_needed(web, proofs, outlooks, is_needed, plan, way, at - 1)
+    prove route_could_help(web, id)
+  }
 }
 
 pub fn Needs.is_proved(self, goal: Size) -> Bool { @proofs[goal] is not none }
@@ -108,10 +162,13 @@ fn mark_needed(web: Web, proofs: [Basis?], outlooks: [Outlook]) -> List<Bool> {
   claim covers_open_routes(web, proofs, outlooks, result)
   claim every goal, needed in result { not needed or proofs[goal] is none }
   claim result[theorem] or proofs[theorem] is not none
+  claim are_all_wanted(web, outlooks, result)
 
   var is_needed = List.filled(web.goals.size, false), pending: List<Size> = [theorem]
   while pending.pop() is some(goal) {
     invariant is_needed[theorem] or proofs[theorem] is not none or pending.has(theorem)
+    invariant are_all_wanted(web, outlooks, is_needed)
+    invariant every step in pending { is_wanted(web, outlooks, is_needed, step) }
     invariant every id, route in web.routes {
       if is_needed[route.goal] and outlooks[id] is :viable {
         every step in route.steps {
@@ -125,6 +182,7 @@ fn mark_needed(web: Web, proofs: [Basis?], outlooks: [Outlook]) -> List<Bool> {
     spec before = pending
     for at, id in web.goals[goal].routes {
       invariant every step in before { pending.has(step) }
+      invariant every step in pending { is_wanted(web, outlooks, is_needed, step) }
       invariant every done in web.goals[goal].routes[..at] {
         done < outlooks.size
           and if outlooks[done] is :viable {
