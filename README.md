@@ -37,8 +37,9 @@ With `'1001 is prime'` you get the list of what blocks it.
 if it's still open. Any command exits with 2 for an error.
 
 Workers first take the claims of the whole argument that has the least left to do: the fewest
-unproved claims, with each failed attempt counted as one more. Between equals, they take the claim
-that more open routes share. A worker stops its solver when no open route needs the claim.
+unproved claims, with each failed attempt counted as one more, and a shared step once for each use.
+Between equals, they take the claim that more open routes share. A worker stops its solver when no
+open route needs the claim.
 
 ## Writing a solver
 A solver reads `claim TEXT` and `attempt NUMBER` as the first two lines of its input, and then any

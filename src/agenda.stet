@@ -30,7 +30,8 @@ type Survey {
   offers: Heap<(Effort, Size)> = Heap(),
 }
 
-fn Survey.of(web: Web, needs: Needs) -> Survey {
+// Returns a survey in which no goal is ready yet.
+fn Survey.new(web: Web, needs: Needs) -> Survey {
   var survey = Survey {
     users: List.filled(web.goals.size, List<Size>()),
     is_settled: List.filled(web.goals.size, false),
@@ -47,6 +48,12 @@ fn Survey.of(web: Web, needs: Needs) -> Survey {
     }
   }
 
+  survey
+}
+
+fn Survey.of(web: Web, needs: Needs) -> Survey {
+  var survey = Survey.new(web, needs)
+
   // A goal that has an open route waits for that route, and isn't given to a solver again.
   links = unproved_steps(web, needs.proofs, id => needs.is_open(web, id))
   candidates = links.postorder([theorem])
@@ -59,13 +66,20 @@ fn Survey.of(web: Web, needs: Needs) -> Survey {
   survey.settle(web)
 
   // But goals in a loop would wait for each other forever, so the deepest one goes first.
+  leaf_count = survey.ready.size
   for goal in candidates {
     if survey.is_settled[goal] { continue }
     survey.make_ready(web, goal)
     survey.settle(web)
   }
 
-  survey
+  if survey.ready.size == leaf_count { return survey }
+
+  // A goal that was settled before a loop was broken may take less work by way of that loop.
+  var revised = Survey.new(web, needs)
+  for goal in survey.ready { revised.make_ready(web, goal) }
+  revised.settle(web)
+  revised
 }
 
 fn Survey.make_ready(edit self, web: Web, goal: Size) {
@@ -99,6 +113,9 @@ fn Survey.detours(self, web: Web, needs: Needs) -> graph.ShortestPaths {
       least[route.goal] = min(least[route.goal], @route_efforts[id])
     }
   }
+
+  // A goal that's ready takes the least work if none of its routes is used.
+  for goal in @ready { least[goal] = 0 }
 
   var edges = List<(Int, Int)>(), extra_efforts = List<Effort>()
   for step, users in @users {

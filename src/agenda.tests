@@ -1,4 +1,4 @@
-import ./sketches { Stroke, drawn, names, route, sketch }
+import ./sketches { Stroke, drawn, grown, names, route, sketch }
 
 fn order_in(text: Str) -> Text {
   web = sketch(text)
@@ -38,6 +38,15 @@ test "goals in a loop don't wait for each other" {
   expect order_in("T < A B, A < B, B < A, A < C") == "C"
 }
 
+test "a goal that's tried to break a loop comes before the steps of its longer route" {
+  expect order_in("T < X Y Z W V, T < A B, A < B, B < A C D E") == "B X Y Z W V C D E"
+}
+
+test "a loop below a goal counts toward how promising that goal is" {
+  expect order_in("T < M, T < P Q R S U V, M < A B, A < B, B < A, M < C D E F G H")
+    == "B P Q R S U V C D E F G H"
+}
+
 test "efforts that double at every level don't overflow" {
   var web = sketch("T < a0 b0, T < easy")
   for level in 0..80 {
@@ -61,4 +70,83 @@ test "there's a goal to try for as long as the theorem is open" (strokes: List<S
   for goal, is_needed in needs.is_needed {
     if is_needed { expect sketches.follows(web, goal, ready) }
   }
+}
+
+fn open_routes(web: Web, needs: Needs) -> List<proof_web.Route> {
+  List<Size>
+    .filled_by(web.routes.size, id => id)
+    .filter(id => needs.is_open(web, id))
+    .map(id => proof_web.Route {
+      ..web.routes[id],
+      steps: web.routes[id].steps.filter(step => not needs.is_proved(step)),
+    })
+}
+
+const endless = 1 << 50
+
+// Lowers each goal's work to what `work_of` gives for its best route, until nothing changes.
+fn lowered(
+  web: Web,
+  routes: [proof_web.Route],
+  take work: List<Int>,
+  work_of: fn(proof_web.Route, [Int]) -> Int,
+) -> List<Int> {
+  loop {
+    before = copy work
+    for each in routes {
+      own = 1 + web.goals[each.goal].failures.size
+      work[each.goal] = min(work[each.goal], own + work_of(each, work))
+    }
+
+    if work == before { return work }
+  }
+}
+
+// README.md's rule: by the least work in a whole argument that has the goal, where an argument ends
+// in goals that are ready.
+fn plain_order(web: Web, needs: Needs, ready: [Size]) -> List<Size> {
+  routes = open_routes(web, needs)
+  directly = sketches.all_goals(web).map(goal => {
+    if ready.has(goal) { 1 + web.goals[goal].failures.size } else { endless }
+  })
+
+  least = lowered(web, routes, directly, (each, work) => each.steps.sum(step => work[step]))
+  ready.sorted_by(goal => {
+    only_it =
+      sketches.all_goals(web).map(other => if other == goal { least[goal] } else { endless })
+    with_it = lowered(web, routes, only_it, (each, work) => {
+      each.steps.sum(step => least[step])
+        + (each.steps.map(step => work[step] - least[step]).min() else endless)
+    })
+
+    (with_it[theorem], -routes.count(each => each.steps.has(goal)), goal)
+  })
+}
+
+fn check_agenda(web: Web) {
+  needs = Needs.of(web)
+  ready = ready_goals(web, needs)
+  expect ready == plain_order(web, needs, ready)
+
+  routes = open_routes(web, needs)
+  provable = sketches.consequences(web, ready)
+  for goal in needs.needed_goals() {
+    expect provable.has(goal)
+    below = graph.reachable(
+      routes.filter(each => each.goal == goal).flat_map(each => each.steps),
+      step => {
+        routes.filter(each => each.goal == step).flat_map(each => each.steps)
+      },
+    )
+
+    // A goal waits for its open routes, unless they lead back to it.
+    if below.is_empty() { expect ready.has(goal) }
+    if ready.has(goal) { expect below.is_empty() or below.has(goal) }
+  }
+}
+
+test "the agenda agrees with a plain model" (strokes: List<Stroke>) { check_agenda(drawn(strokes)) }
+
+test "the agenda agrees with a plain model on larger webs" (seed: Int) {
+  for size in [10, 20, 40] { check_agenda(grown(seed, size)) }
 }
