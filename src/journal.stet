@@ -69,7 +69,17 @@ pub fn sync(folder: Path) {
 }
 
 // Reads what other processes have recorded.
-pub fn Journal.refresh(edit self) { @bookmark = @take_turn().into_bookmark() }
+pub fn Journal.refresh(edit self) {
+  claim @counts_changes_since(old self)
+
+  @bookmark = @take_turn().into_bookmark()
+}
+
+// Whoever has worked something out from the web can tell by the line count whether it still holds.
+pub spec fn Journal.counts_changes_since(self, before: Journal) -> Bool {
+  before.line_count < @line_count
+    or (before.line_count == @line_count and identical(@web, before.web))
+}
 
 // Returns once the event is on the disk. If this fails, the web may be ahead of the file, so stop.
 pub fn Journal.record(edit self, event: Event) {
@@ -78,6 +88,7 @@ pub fn Journal.record(edit self, event: Event) {
       and after Journal.take_turn(_) returned _ { io.File.sync returned _ }
   }
 
+  claim if succeeds { old @line_count < @line_count }
   claim if succeeds { io.Appender.add returned _ }
   claim if succeeds {
     after io.Appender.add(_, _) returned _ { io.Appender.sync returned _ }
@@ -99,6 +110,8 @@ pub fn Journal.record(edit self, event: Event) {
 
 // Locks the journal until the result is dropped, and catches up with it.
 fn Journal.take_turn(edit self) -> io.Appender {
+  claim @counts_changes_since(old self)
+
   // Opening it would make an empty one.
   if not io.exists(@path) { fail Problem.replaced }
 
@@ -119,8 +132,12 @@ fn Journal.take_turn(edit self) -> io.Appender {
 
 // Applies these lines, apart from what a crash has left unfinished at the end.
 fn Journal.replay(edit self, contents: [u8]) {
+  claim @counts_changes_since(old self)
+
   var rest = contents
   while rest.cut('\n') is (line, some(after)) {
+    invariant @counts_changes_since(old self)
+
     damage = Problem.damaged(@line_count + 1)
     payload = unframed(line) else {
       if after.split('\n').any(later => unframed(later) is not none) { fail damage }

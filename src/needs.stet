@@ -57,14 +57,19 @@ pub spec fn is_verdict_on(web: Web, verdict: Verdict) -> Bool {
   }
 }
 
-pub fn Needs.of(web: Web) -> Needs {
-  claim is_verdict_on(web, result.verdict())
+// The verdict is right, and no goal is dropped that could still be part of the theorem's proof.
+pub spec fn Needs.are_right_for(self, web: Web) -> Bool {
+  @proofs.size == web.goals.size
+    and @is_needed.size == web.goals.size
+    and is_verdict_on(web, @verdict())
+    and every goal, needed in @is_needed { needed or not goal_could_help(web, goal) }
+}
 
-  // Nothing is dropped that could still be part of the theorem's proof, however circles are found.
-  claim every goal, needed in result.is_needed { needed or not goal_could_help(web, goal) }
+pub fn Needs.of(web: Web) -> Needs {
+  claim result.are_right_for(web)
   claim every id, outlook in result.outlooks { outlook is :viable or not route_could_help(web, id) }
 
-  // And nothing is needed but for the sake of an open route.
+  // Nothing is needed but for the sake of an open route.
   claim are_all_wanted(web, result.outlooks, result.is_needed)
   claim derivation.is_sound(web, result.proofs) and derivation.assumes_nothing(result.proofs)
   claim derivation.is_complete(web, result.proofs)

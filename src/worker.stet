@@ -3,9 +3,10 @@ import io
 import system
 import tasks
 import ./agenda
+import ./derivation { goal_could_help }
 import ./journal { Journal }
 import ./locks { Lock }
-import ./needs { Needs }
+import ./needs { Needs, is_verdict_on }
 import ./proof_web { Event, Failed, Proposal, Proposed }
 import ./protocol
 import ./solver { Outcome, Solver }
@@ -30,10 +31,25 @@ type Worker {
   planned_lines: Int,
 }
 
+spec fn Worker.is_up_to_date(self) -> Bool {
+  @planned_lines == @journal.line_count and @needs.are_right_for(@journal.web)
+}
+
+// Its plan is never out of date without the line count showing it.
+spec fn Worker.can_catch_up(self) -> Bool {
+  @planned_lines < @journal.line_count or @is_up_to_date()
+}
+
 // Returns the web as it was when the work ended.
 pub fn run(folder: Path, solver: Solver) -> proof_web.Web {
+  claim if succeeds {
+    not is_verdict_on(result, :open) or is_stopping returned true
+  }
+
   var worker = Worker.new(folder)
-  while worker.needs.verdict() is :open and not tasks.is_canceled() {
+  while worker.needs.verdict() is :open and not is_stopping() {
+    invariant worker.is_up_to_date()
+
     if worker.take_goal() is some(lock) { worker.attempt(solver, lock) } else { _ = pause() }
 
     worker.catch_up()
@@ -42,7 +58,15 @@ pub fn run(folder: Path, solver: Solver) -> proof_web.Web {
   worker.journal.web
 }
 
+// A claim can't ask about the calls of `tasks`, so it asks about these two.
+fn is_stopping() -> Bool { tasks.is_canceled() }
+
+// Waits until it's time to look for news again. Returns false if the task is canceled.
+fn pause() -> Bool { tasks.sleep(poll_interval) is :woke }
+
 fn Worker.new(folder: Path) -> Worker {
+  claim if succeeds { result.is_up_to_date() }
+
   opened = journal.open(folder)
   needs = Needs.of(opened.web)
   ready = agenda.ready_goals(opened.web, needs)
@@ -50,6 +74,10 @@ fn Worker.new(folder: Path) -> Worker {
 }
 
 fn Worker.catch_up(edit self) {
+  proved require @can_catch_up()
+  claim @can_catch_up()
+  claim if succeeds { @is_up_to_date() }
+
   @journal.refresh()
   if @planned_lines == @journal.line_count { return }
   @needs = Needs.of(@journal.web)
@@ -59,7 +87,15 @@ fn Worker.catch_up(edit self) {
 
 // Locks the most promising goal that's free, if there is one.
 fn Worker.take_goal(edit self) -> Lock? {
+  proved require @is_up_to_date()
+  claim if succeeds { @is_up_to_date() }
+  claim if succeeds and result is some(lock) {
+    @ready.has(lock.goal) and after locks.lock_first(_, _) returned _ { Journal.refresh returned _ }
+  }
+
   loop {
+    invariant @is_up_to_date()
+
     lock = try locks.lock_first(@folder, @ready)
 
     // Its last holder may have only just finished with it.
@@ -70,6 +106,9 @@ fn Worker.take_goal(edit self) -> Lock? {
 
 // The lock lasts until the outcome is recorded, so the goal's next holder is sure to see that.
 fn Worker.attempt(edit self, solver: Solver, lock: Lock) {
+  proved require @is_up_to_date()
+  claim if succeeds { @can_catch_up() }
+
   @say("trying", lock.goal)
   question = protocol.question(@journal.web, lock.goal)
 
@@ -85,23 +124,28 @@ fn Worker.attempt(edit self, solver: Solver, lock: Lock) {
   tasks.uncanceled(forever, () => @conclude(lock.goal, outcome))
 }
 
-// Waits until it's time to look for news again. Returns false if the task is canceled.
-fn pause() -> Bool { tasks.sleep(poll_interval) is :woke }
-
 spec fn was_canceled() -> Bool {
   pause returned false or Journal.refresh failed io.Error { reason: :canceled, .. }
 }
 
 // Also returns if the task is canceled.
 fn Worker.wait_until_needless(edit self, goal: Size) {
-  claim if succeeds { not @needs.is_needed[goal] or was_canceled() }
+  proved require @is_up_to_date()
+  claim @can_catch_up()
+  claim if succeeds {
+    was_canceled() or (not @needs.is_needed[goal] and not goal_could_help(@journal.web, goal))
+  }
 
   while @needs.is_needed[goal] and pause() {
+    invariant @is_up_to_date()
+
     @catch_up() catch io.Error { reason: :canceled, .. } { return }
   }
 }
 
 fn Worker.conclude(edit self, goal: Size, outcome: Outcome) {
+  proved require @can_catch_up()
+  claim if succeeds { @can_catch_up() }
   claim if outcome is :interrupted | :cannot_run(_) { Journal.record never called }
   claim before Journal.record(_, event) {
     if event is :proposed(proposed) {
