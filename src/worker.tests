@@ -7,6 +7,7 @@ import server/scenarios {
   CommandResult, HostProcess, main_host, read_file, run_command, start_command, wait,
 }
 import ./main
+import ./sketches { Name }
 
 with scenarios
 
@@ -265,6 +266,61 @@ test "in whatever order workers run, they agree on the proof and repeat no work"
     outline = "Proved: T\n\n1. A\n   Directly\n2. B\n   From 1\n3. T\n   From 1, 2\n"
     expect results.all(result => result.exit_code == 0 and result.stdout == outline)
     expect ["T", "A", "B"].all(goal => asked().count(goal) == 1)
+  })
+}
+
+// What a solver always says of one goal.
+type Knowledge = proof | nothing | one_route(Name, Name) | two_routes(Name, Name, Name)
+
+fn Knowledge.routes(self) -> List<List<Name>> {
+  match self {
+    :proof => [[]]
+    :nothing => []
+    :one_route(first, second) => [[first, second]]
+    :two_routes(only, first, second) => [[only], [first, second]]
+  }
+}
+
+fn Name.text(self) -> Text { @name.upper_ascii() }
+
+fn is_provable(known: [Knowledge], goal: Name, above: [Name] = []) -> Bool {
+  not above.has(goal) and known[Int(goal)].routes()
+    .any(steps => { steps.all(step => is_provable(known, step, above + [goal])) })
+}
+
+fn rule_for(goal: Name, knowledge: Knowledge) -> Text {
+  answer = match knowledge {
+    :proof => "proved"
+    :nothing => "gave-up"
+    else =>
+      knowledge.routes().map(steps => "route " + steps.map(step => step.text()).join(" ")).join("|")
+  }
+
+  "'{goal.text()},{1 + Int(goal) % 2},{answer}'"
+}
+
+type Tick = Int where 0 <= it < 12
+
+test "workers prove the theorem just if their solver knows enough, though one is killed" (
+  known: [Knowledge; 6],
+  kill_at: Tick,
+) {
+  set_time_limit(120s)
+  rules = Name.all.map(goal => rule_for(goal, known[Int(goal)])).join(" ")
+  with_theorem(() => {
+    workers = start_in_turn([rules, rules, rules])
+    wait(300ms * kill_at)
+    if workers[0].exit_code() is none { workers[0].signal(:kill) }
+    for worker in workers[1..] {
+      expect worker.wait_for_exit(60s) == if is_provable(known, :t) { 0 } else { 1 }
+      expect worker.stdout() == report()
+    }
+
+    // Neither the death nor any canceled work has counted against a goal.
+    failed = (read_file("w/journal") else "").lines().filter(line => line.contains(`"failed"`))
+    for goal in Name.all.filter(goal => known[Int(goal)] is :proof) {
+      expect not failed.any(line => line.contains(`"goal":"` + goal.text()))
+    }
   })
 }
 
