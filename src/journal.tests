@@ -101,6 +101,15 @@ test "a process doesn't write to another journal that has taken the place of its
   expect journal.record(failure("A")) fails Problem.replaced
 }
 
+test "a process doesn't write to a journal that has lost lines that it read" {
+  var journal = started()
+  size = each(0, journal.end - 1)
+  Fs.files["w/journal"].truncate(size)
+  before = copy Fs.files["w/journal"]
+  expect journal.record(failure("A")) fails Problem.replaced
+  expect Fs.files["w/journal"] == before
+}
+
 test "a journal can be read and synced on a read-only file system" {
   _ = started()
   Disk.sync_yielding.answer_next(:failed(each(system.FsError.read_only, :unsupported)))

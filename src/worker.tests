@@ -103,6 +103,7 @@ test "a solver that crashes, babbles or hangs has failed" {
   (rule, reason) = each(
     ("T,0,proved|exit", "it exited with code 7"),
     ("T,0,hello", "it printed a line that isn't part of an answer"),
+    ("T,0,", "it printed no answer"),
     ("T,60,proved", "it took over 2s"),
   )
   with_theorem(() => {
@@ -116,6 +117,15 @@ test "a solver that can't be run costs no attempt" {
     Exec.only_scripts = true
     result = work("")
     expect result.exit_code == 2 and result.stderr.contains("can't run the solver")
+    expect report() == "Open: T\n\n1. [ready] T\n"
+  })
+}
+
+test "a solver that isn't a program costs no attempt" {
+  with_theorem(() => {
+    Exec.register("solver", exec.Script { runnable: false })
+    result = work("")
+    expect result.exit_code == 2 and result.stderr.ends_with("it isn't a program\n")
     expect report() == "Open: T\n\n1. [ready] T\n"
   })
 }
