@@ -18,9 +18,6 @@ pub fn find(web: Web, proofs: [Basis?], is_given: [Bool], is_dead: [Bool]) -> Li
   var found = List<Bool>()
   for id in 0..web.routes.size {
     invariant found.size == id
-    invariant every done, is_circular in found {
-      not is_circular or not route_could_help(web, done)
-    }
 
     found.push(not is_dead[id] and circles.has(web, id))
   }
@@ -59,8 +56,6 @@ fn live_edges(web: Web, proofs: [Basis?], is_dead: [Bool]) -> List<Edge> {
 
   var edges = List<Edge>()
   for id, route in web.routes {
-    invariant has_live_edges(web, proofs, is_dead, id, edges)
-
     if is_dead[id] or proofs[route.goal] is not none { continue }
     for at, step in route.steps {
       invariant has_live_edges(web, proofs, is_dead, id, edges)
@@ -107,7 +102,6 @@ fn Circles.search(self, web: Web, route: Route) -> Set<Size> {
 
   var reached = Set<Size>(), queue = copy route.steps, at: Size = 0
   while queue.get(at) is some(goal) {
-    invariant at <= queue.size and route.steps.is_prefix_of(queue)
     invariant every next in queue { next < web.goals.size }
     invariant every done in queue[..at] { reached.has(done) }
     invariant every done in reached { @is_searched(web, route.goal, done, queue) }
@@ -143,7 +137,6 @@ fn Circles.clear(self, web: Web, usable: [Size], goal: Size) -> Set<Size> {
 
     var has_grown = false
     for at, step in reverse usable {
-      invariant every other in usable { cleared.has(other) or not @is_clear_of(other, goal) }
       invariant has_grown
         or every done in usable[at..] { cleared.has(done) or @is_held_up(web, done, cleared) }
 

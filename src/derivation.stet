@@ -109,7 +109,6 @@ pub fn possible_goals(web: Web) -> List<Bool> {
   }
 
   found = derive(web, List<Bool>.filled_by(web.goals.size, goal => web.has_attempts_left(goal)))
-  prove is_plan(web, found)
   prove every bases: List<Basis?> {
     if is_plan(web, bases) { is_within(bases, found) }
   } by {

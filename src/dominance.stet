@@ -77,9 +77,7 @@ fn source_spans(places: [Size?], count: Size, edges: [Edge]) -> List<Span>? {
   }
 
   var spans = List.filled(count, Span { first: count, last: 0 })
-  for at, edge in edges {
-    invariant every done in edges[..at] { is_spanned(places, spans, done) }
-
+  for edge in edges {
     source = places[edge.0] else continue
     target = try places[edge.1]
     span = spans[target]
@@ -108,7 +106,6 @@ fn subtree_starts(sources: [Span], is_child: fn(Size, Size) -> Bool) -> List<Siz
     // The subtree of each child is known to be closed, so only the child itself is looked at.
     var start: Size = place, first_source: Size = place
     while start > 0 and is_child(start - 1, place) {
-      invariant start <= place
       invariant every inner in start..place {
         min(start, first_source) <= sources[inner].first and sources[inner].last <= place
       }

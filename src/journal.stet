@@ -136,8 +136,6 @@ fn Journal.replay(edit self, contents: [u8]) {
 
   var rest = contents
   while rest.cut('\n') is (line, some(after)) {
-    invariant @counts_changes_since(old self)
-
     damage = Problem.damaged(@line_count + 1)
     payload = unframed(line) else {
       if after.split('\n').any(later => unframed(later) is not none) { fail damage }

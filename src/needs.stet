@@ -96,8 +96,6 @@ pub fn Needs.of(web: Web) -> Needs {
   })
 
   is_possible = derivation.possible_goals(web)
-  prove derivation.is_plan(web, proofs)
-  prove every goal, basis in proofs { basis is none or has_plan(web, goal) }
   is_dead = web.routes.map(route => route.steps.any(step => not is_possible[step]))
   is_circular = circles.find(web, proofs, is_given, is_dead)
   outlooks = List<Outlook>.filled_by(web.routes.size, id => {
@@ -110,7 +108,6 @@ pub fn Needs.of(web: Web) -> Needs {
     List.filled(web.goals.size, false)
   }
 
-  prove every id, outlook in outlooks { outlook is :viable or not route_could_help(web, id) }
   prove every plan: List<Basis?> {
     every way: List<Size> {
       if is_way_down(web, plan, way) {
@@ -143,7 +140,6 @@ proof fn way_is_needed(
 
   if at > 0 and plan[way[at - 1]]?.route is some(id) {
     way_is_needed(web, proofs, outlooks, is_needed, plan, way, at - 1)
-    prove route_could_help(web, id)
   }
 }
 

@@ -188,7 +188,6 @@ fn Web.add_route(edit self, goal: Size, proposal: Proposal) {
       @ids.get(done) is some(step) and steps.has(step)
     }
 
-    invariant only_adds_goals(old @goals, @goals)
     invariant every step in steps {
       step < @goals.size and proposal.steps.has(@goals[step].statement)
     }

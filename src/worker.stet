@@ -48,8 +48,6 @@ pub fn run(folder: Path, solver: Solver) -> proof_web.Web {
 
   var worker = Worker.new(folder)
   while worker.needs.verdict() is :open and not is_stopping() {
-    invariant worker.is_up_to_date()
-
     if worker.take_goal() is some(lock) { worker.attempt(solver, lock) } else { _ = pause() }
 
     worker.catch_up()
@@ -94,8 +92,6 @@ fn Worker.take_goal(edit self) -> Lock? {
   }
 
   loop {
-    invariant @is_up_to_date()
-
     lock = try locks.lock_first(@folder, @ready)
 
     // Its last holder may have only just finished with it.

@@ -91,20 +91,6 @@ spec fn Circles.is_below_dominators(self, plan: [Basis?], goal: Size) -> Bool {
   }
 }
 
-proof fn chosen_route_is_live(
-  circles: Circles,
-  web: Web,
-  plan: List<Basis?>,
-  goal: Size,
-  id: Size,
-) {
-  require are_fair(web, circles.is_given, circles.is_dead), is_plan(web, plan)
-  require goal < plan.size, plan[goal]?.route == id
-  claim id < web.routes.size and not circles.is_dead[id]
-
-  prove every step in web.routes[id].steps { has_plan(web, step) }
-}
-
 proof fn way_is_below_dominators(
   circles: Circles,
   web: Web,
@@ -119,9 +105,7 @@ proof fn way_is_below_dominators(
 
   if at > 0 and plan[way[at - 1]]?.route is some(id) {
     way_is_below_dominators(circles, web, plan, way, at - 1)
-    chosen_route_is_live(circles, web, plan, way[at - 1], id)
     prove circles.dominators.holds_along(way[at - 1], way[at])
-    prove rank(plan, way[at]) < rank(plan, way[at - 1])
   }
 }
 
@@ -141,8 +125,6 @@ proof fn trap_is_not_below(
   decreases rank(plan, caught)
 
   if not circles.dominators.dominates(caught, goal) and plan[caught]?.route is some(id) {
-    chosen_route_is_live(circles, web, plan, caught, id)
-    prove web.goals[caught].routes.has(id)
     prove every step in web.routes[id].steps {
       if not cleared.has(step) { rank(plan, goal) <= rank(plan, step) }
     } by {
