@@ -140,6 +140,9 @@ proof fn way_is_needed(
 
   if at > 0 and plan[way[at - 1]]?.route is some(id) {
     way_is_needed(web, proofs, outlooks, is_needed, plan, way, at - 1)
+
+    // So the route is viable, and its goal is needed.
+    prove route_could_help(web, id)
   }
 }
 
