@@ -60,23 +60,42 @@ It has a copy of the claim's lock as descriptor 3, which it should leave alone.
 Nothing checks the mathematics: each proof and route is taken on trust.
 
 **Proved,** for any web:
-- A claim counts as proved only by a route whose steps were all proved before it, and always counts
-  once it has such a route. So if every route is valid, no false claim counts as proved.
-- Every unproved step of an open route counts as needed, and no proved claim does. A route is only
-  blocked by a step that's out of attempts and whose own routes are all blocked. Which routes are
-  circular is only tested, and so is stopping just the solvers whose claims aren't needed.
-- A route that's added to the web keeps every step that was proposed, and no event removes it.
-- Given that a solver was interrupted or couldn't start, its worker records nothing. Telling that
-  from a solver's own failure is only tested.
+- **The web is what was said.** A proposal adds its routes, each with just its own steps, and no
+  others. Only a route that has its own claim as a step is left out, and no event removes one. A
+  failure counts once, against its own claim alone, until a retry.
+- **The verdict is right.** A claim counts as proved just when it has an argument with no circle. So
+  if every route is valid, no false claim counts as proved. The theorem is blocked just when it
+  couldn't be proved even if every attempt that's left succeeded. The report's first word gives that
+  verdict on the web that was read, and so does the exit code of `work` or `report`, unless it's 2.
+- **Useful work isn't dropped.** If an argument with no circle could still prove the theorem, then
+  none of the routes that it has left to finish is called circular or blocked, and each claim that
+  it has left to prove counts as needed. One part of that is checked on every call instead: which
+  claims every way from the theorem passes through. If the graph library named a wrong one, the
+  program would panic.
+- **Only open routes count.** Every unproved step of an open route is needed. A needed claim is
+  unproved, and is the theorem or such a step.
+- **Workers act on that.** A worker's watch on its solver ends only when the claim isn't needed in
+  the web as last read, or the watch is canceled, or the journal can't be used. A worker doesn't
+  finish while the theorem is open, unless it's told to stop or meets an error. Given that a solver
+  was interrupted or couldn't start, its worker records nothing.
+- **The calls that locks and crashes depend on are made.** A worker reads the journal again between
+  locking a claim and taking it, and starts its solver with a copy of the lock. The journal is
+  synced before an event is added and after, and before a report is printed.
 
-**Only tested:**
-- Against slow, plain models on generated webs: circular routes, that a claim is needed if it could
-  ever make the difference, that there's always a claim to try until the theorem is proved or
-  blocked, and that an outline cites only earlier lines. The order of work has examples.
-- In simulation, with kills, power cuts and failing disks: that no recorded result is lost, and that
-  a dead worker costs no attempt.
+The proofs stop at those calls, and at the web in memory. The rest is **only tested:**
+- Against slow, plain models on generated webs of up to 40 claims, with up to five steps to a route:
+  that every circular route is found, that there's always a claim to try until the theorem is proved
+  or blocked, and the order of work. On webs of up to six: that an outline cites only earlier lines.
+- By examples and generated events: reading a solver's answer, that the journal reads back as it
+  was written, and the report's text after its first word.
+- With workers in simulation: that a solver is stopped when its watch ends and not before, that an
+  answer is kept if it comes as its worker is told to stop, telling an interruption from a solver's
+  own failure, and that workers finish a proof whenever their solver knows enough.
+- In simulation, with kills, power cuts and failing disks: that no recorded or reported result is
+  lost, and that a dead worker costs no attempt.
 - With real processes, killed at random: that no two solvers have one claim at once. Also that a
-  solver's helpers end with it. Network file systems weren't tried.
+  solver's helpers end with it, and that one that outlives its worker keeps the claim locked.
+  Network file systems weren't tried.
 
-A report on 100,000 claims takes under half a second. Workers plan again after every result, so the
+A report on 100,000 claims takes under a second. Workers plan again after every result, so the
 total time grows with the square of the web: four took 52 s to grow and prove 10,000 trivial claims.
