@@ -230,6 +230,15 @@ test "a solver that dies just before its worker hasn't failed" {
   })
 }
 
+test "a solver that gives up as it's shut down, just before its worker, hasn't failed" {
+  with_theorem(() => {
+    worker = start_worker("'T,1,gave-up interrupted'")
+    wait(1100ms)
+    worker.signal(:term)
+    expect worker.wait_for_exit(1s) == 143 and report() == "Open: T\n\n1. [ready] T\n"
+  })
+}
+
 // Keeps the workers from their turns at the journal for as long as `scene` runs.
 fn with_journal_held(scene: fn()) {
   main_host().run_function(() => {
