@@ -239,6 +239,33 @@ test "a solver that gives up as it's shut down, just before its worker, hasn't f
   })
 }
 
+// A line that a solver may print, or "exit" for an error code.
+table Utterance  | text: Str {
+  proof          | "proved"
+  surrender      | "gave-up"
+  new_route      | "route A"
+  circular_route | "route T"
+  half_a_route   | "step A"
+  noise          | "Terminated"
+  error          | "exit"
+}
+
+type Delay = Int where 0 <= it <= 200
+
+test "whatever a solver's last words are, a worker that's stopped just then counts no failure" (
+  words: [Utterance?; 2],
+  delay_ms: Delay,
+) {
+  signal = each(unix.SignalKind.kill, :term)
+  answer = words.filter_map(word => word?.text).join("|")
+  with_theorem(() => {
+    worker = start_worker("'T,1,{answer}'")
+    wait(1s + 1ms * delay_ms)
+    if worker.exit_code() is none { worker.signal(signal) }
+    expect worker.wait_for_exit(5s) is not none and not report().contains("failed")
+  })
+}
+
 // Keeps the workers from their turns at the journal for as long as `scene` runs.
 fn with_journal_held(scene: fn()) {
   main_host().run_function(() => {
