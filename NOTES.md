@@ -28,8 +28,8 @@
 - A route with the same steps as an earlier one is ignored, and so is its note.
 - Canceled work isn't a failed attempt. A solver that can't be started, or that uses the terminal,
   stops its worker with exit code 2, and isn't one either.
-- A solver that's killed while its worker lives has failed, unless the worker is also stopped within
-  250 ms, as in a shutdown.
+- A solver that's killed while its worker lives has failed. But no failure counts, not even
+  `gave-up`, if the worker is stopped within 250 ms, as in a shutdown. So each takes that much longer.
 - There's no time limit by default. A worker that's suspended, or whose solver hangs, keeps its claim.
   One that's suspended in the instant of its turn at the journal holds up the others until it resumes.
 - Workers notice each other's results, and deaths, in about 100 ms.

@@ -77,7 +77,8 @@ Nothing checks the mathematics: each proof and route is taken on trust.
 - **Workers act on that.** A worker's watch on its solver ends only when the claim isn't needed in
   the web as last read, or the watch is canceled, or the journal can't be used. A worker doesn't
   finish while the theorem is open, unless it's told to stop or meets an error. Given that a solver
-  was interrupted or couldn't start, its worker records nothing.
+  was interrupted or couldn't start, its worker records nothing. It records a failure only after a
+  pause in which it wasn't told to stop.
 - **The calls that locks and crashes depend on are made.** A worker reads the journal again between
   locking a claim and taking it, and starts its solver with a copy of the lock. The journal is
   synced before an event is added and after, and before a report is printed.
@@ -88,8 +89,8 @@ The proofs stop at those calls, and at the web in memory. The rest is **only tes
   or blocked, and the order of work. On webs of up to six: that an outline cites only earlier lines.
 - By examples and generated events: reading a solver's answer, that the journal reads back as it
   was written, and the report's text after its first word.
-- With workers in simulation: that a solver is stopped when its watch ends and not before, that an
-  answer is kept if it comes as its worker is told to stop, telling an interruption from a solver's
+- With workers in simulation: that a solver is stopped when its watch ends and not before, that a
+  proof or a route is kept if it comes as its worker is told to stop, telling an interruption from a solver's
   own failure, and that workers finish a proof whenever their solver knows enough.
 - In simulation, with kills, power cuts and failing disks: that no recorded or reported result is
   lost, and that a dead worker costs no attempt.

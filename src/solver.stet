@@ -20,10 +20,6 @@ pub const grace = 2s
 // How long the processes that a solver leaves behind have to finish printing its answer.
 const straggler_time = 1s
 
-// A shutdown signals a worker and its solver one after the other. So when a solver dies, its
-// worker waits this long to see whether it's next.
-const shutdown_time = 250ms
-
 pub fn Solver.run(self, question: Str, lock: Lock) -> Outcome {
   // With a copy of the lock, the goal stays locked until the solver and all that it started are
   // gone, even if the worker is killed.
@@ -62,8 +58,8 @@ pub fn Solver.run(self, question: Str, lock: Lock) -> Outcome {
 
   match run.status {
     :exited(0) => :answered(reader.finish() catch mistake { return :broke(mistake.description) })
-    :exited(code) => died("it exited with code {code}")
-    :killed(signal) => died("it was killed by signal {signal}")
+    :exited(code) => :broke("it exited with code {code}")
+    :killed(signal) => :broke("it was killed by signal {signal}")
     :timed_out => :broke("it took over {@time_limit}")
     :canceled => :interrupted
     :needs_terminal => :cannot_run("it tried to use the terminal")
@@ -71,8 +67,4 @@ pub fn Solver.run(self, question: Str, lock: Lock) -> Outcome {
     :failed(e) => if tasks.is_canceled() { :interrupted } else { :cannot_run("{e}") }
     :too_large => panic("the output has no limit")
   }
-}
-
-fn died(reason: Str) -> Outcome {
-  if tasks.sleep(shutdown_time) is :woke { :broke(reason) } else { :interrupted }
 }

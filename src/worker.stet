@@ -15,6 +15,10 @@ import ./solver { Outcome, Solver }
 // that a lock has been released.
 const poll_interval = 100ms
 
+// A shutdown signals a worker and its solver one after the other, and the solver may take that in
+// any way. So before a worker counts a failure, it waits this long to see whether it's next.
+const shutdown_time = 250ms
+
 // This is no fault of the goal's, so it stops the worker and isn't a failed attempt.
 pub data CannotRun { reason: LogLine }
 
@@ -56,11 +60,13 @@ pub fn run(folder: Path, solver: Solver) -> proof_web.Web {
   worker.journal.web
 }
 
-// A claim can't ask about the calls of `tasks`, so it asks about these two.
+// A claim can't ask about the calls of `tasks`, so it asks about these three.
 fn is_stopping() -> Bool { tasks.is_canceled() }
 
 // Waits until it's time to look for news again. Returns false if the task is canceled.
 fn pause() -> Bool { tasks.sleep(poll_interval) is :woke }
+
+fn outlives_solver() -> Bool { tasks.sleep(shutdown_time) is :woke }
 
 fn Worker.new(folder: Path) -> Worker {
   claim if succeeds { result.is_up_to_date() }
@@ -104,6 +110,9 @@ fn Worker.take_goal(edit self) -> Lock? {
 fn Worker.attempt(edit self, solver: Solver, lock: Lock) {
   proved require @is_up_to_date()
   claim if succeeds { @can_catch_up() }
+  claim before Journal.record(_, event) {
+    if event is :failed(_) { last outlives_solver returned true }
+  }
 
   @say("trying", lock.goal)
   question = protocol.question(@journal.web, lock.goal)
@@ -117,7 +126,8 @@ fn Worker.attempt(edit self, solver: Solver, lock: Lock) {
   )
 
   // An answer that has come is worth keeping, even if the worker has just been told to stop.
-  tasks.uncanceled(forever, () => @conclude(lock.goal, outcome))
+  failure = tasks.uncanceled(forever, () => @conclude(lock.goal, outcome))
+  if failure is some(reason) { @count_failure(lock.goal, reason) }
 }
 
 spec fn was_canceled() -> Bool {
@@ -139,24 +149,27 @@ fn Worker.wait_until_needless(edit self, goal: Size) {
   }
 }
 
-fn Worker.conclude(edit self, goal: Size, outcome: Outcome) {
+// Records any progress, and returns why the attempt failed if it did.
+fn Worker.conclude(edit self, goal: Size, outcome: Outcome) -> Text? {
   proved require @can_catch_up()
   claim if succeeds { @can_catch_up() }
-  claim if outcome is :interrupted | :cannot_run(_) { Journal.record never called }
+  claim if outcome is :interrupted | :cannot_run(_) {
+    Journal.record never called and (fails or result is none)
+  }
+
   claim before Journal.record(_, event) {
-    if event is :proposed(proposed) {
-      outcome is :answered(:proved(_))
-        or (outcome is :answered(:routes(routes)) and proposed.routes == routes)
-    }
+    event is :proposed(proposed)
+      and (outcome is :answered(:proved(_))
+        or (outcome is :answered(:routes(routes)) and proposed.routes == routes))
   }
 
   match outcome {
     :interrupted =>
       @say(if @needs.is_needed[goal] { "interrupted" } else { "no longer needed" }, goal)
     :cannot_run(reason) => fail CannotRun { reason }
-    :broke(reason) => @record_failure(goal, reason)
-    :answered(:gave_up("")) => @record_failure(goal, "it gave up")
-    :answered(:gave_up(reason)) => @record_failure(goal, "it gave up: {reason}")
+    :broke(reason) => return reason
+    :answered(:gave_up("")) => return "it gave up"
+    :answered(:gave_up(reason)) => return "it gave up: {reason}"
     :answered(:proved(note)) => {
       @record_routes(goal, [Proposal { steps: [], note }])
       @say("proved", goal)
@@ -166,21 +179,26 @@ fn Worker.conclude(edit self, goal: Size, outcome: Outcome) {
       @catch_up()
 
       // If this didn't count, a solver could repeat itself or go round in circles forever.
-      if @ready.has(goal) {
-        @record_failure(goal, "its routes were circular or already blocked")
-      } else {
-        @say("split", goal)
-      }
+      if @ready.has(goal) { return "its routes were circular or already blocked" }
+      @say("split", goal)
     }
   }
+
+  none
 }
 
 fn Worker.record_routes(edit self, goal: Size, routes: [Proposal]) {
   @journal.record(:proposed(Proposed { goal: @journal.web.goals[goal].statement, routes }))
 }
 
-fn Worker.record_failure(edit self, goal: Size, reason: Str) {
-  @journal.record(:failed(Failed { goal: @journal.web.goals[goal].statement, reason }))
+fn Worker.count_failure(edit self, goal: Size, reason: Str) {
+  if not outlives_solver() {
+    @say("interrupted", goal)
+    return
+  }
+
+  failed = Failed { goal: @journal.web.goals[goal].statement, reason }
+  tasks.uncanceled(forever, () => @journal.record(:failed(failed)))
   @say("failed, because {reason}", goal)
 }
 

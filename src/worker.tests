@@ -166,7 +166,7 @@ test "a shared step is worked on until its last open route ends, and that isn't 
     workers = start_in_turn(["S,60,proved T,60,proved", "A,0,gave-up B,2,gave-up T,60,proved"])
     wait(3s)
     expect report().contains("[stuck] A") and workers[0].stderr() == "S: trying\n"
-    wait(2s)
+    wait(2s + shutdown_time * 4)  // A and B each fail twice.
     expect workers[0].stderr().starts_with("S: trying\nS: no longer needed\n")
 
     expect run_command("route w T S").exit_code == 0
