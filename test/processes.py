@@ -15,10 +15,10 @@ def run(*arguments):
     return subprocess.run([PROGRAM, *arguments], capture_output=True, text=True, timeout=60)
 
 
-def start_worker(folder, script):
+def start_worker(folder, script, log=subprocess.DEVNULL):
     """Starts a worker whose solver is a shell script, which finds its claim in $claim."""
     command = [PROGRAM, "work", folder, "--solver", "sh", "--", "-c", "read -r _ claim; " + script]
-    workers.append(subprocess.Popen(command, stdout=subprocess.DEVNULL, stderr=subprocess.DEVNULL))
+    workers.append(subprocess.Popen(command, stdout=subprocess.DEVNULL, stderr=log))
     return workers[-1]
 
 
@@ -99,6 +99,17 @@ def test_an_answer_counts_if_the_solver_leaves_a_process_behind():
 def test_a_solver_that_babbles_without_end_is_stopped():
     run("init", "babble", "T")
     assert start_worker("babble", "yes").wait(30) == 1
+
+
+def test_a_log_that_nobody_reads_any_more_costs_no_attempt():
+    run("init", "unread", "T")
+    solver = "until [ -e unread.now ]; do sleep 0.02; done; echo thinking >&2; echo proved"
+    worker = start_worker("unread", solver, log=subprocess.PIPE)
+    assert worker.stderr.readline() == b"T: trying\n"
+    worker.stderr.close()
+    open("unread.now", "w").close()
+    worker.wait(30)
+    assert run("report", "unread").stdout == "Open: T\n\n1. [ready] T\n"
 
 
 def test_a_solver_need_not_read_a_long_question():
