@@ -112,6 +112,25 @@ def test_a_log_that_nobody_reads_any_more_costs_no_attempt():
     assert run("report", "unread").stdout == "Open: T\n\n1. [ready] T\n"
 
 
+def broken_logs():
+    """Yields a descriptor for each way in which a log can't be written."""
+    for make_ends in (os.pipe, os.openpty):
+        reader, writer = make_ends()
+        os.close(reader)
+        yield writer
+    yield os.open("/dev/full", os.O_WRONLY)
+
+
+def test_however_a_solver_takes_a_broken_log_its_worker_stops_and_counts_nothing():
+    run("init", "unlogged", "T")
+    for log in broken_logs():
+        for reaction in ("kill -PIPE $$", "exit 1", "exit 0", "echo gave-up"):
+            solver = f"if (echo thinking >&2); then echo proved; else {reaction}; fi"
+            assert start_worker("unlogged", solver, log).wait(30) == 2
+            assert run("report", "unlogged").stdout == "Open: T\n\n1. [ready] T\n"
+        os.close(log)
+
+
 def test_a_solver_need_not_read_a_long_question():
     run("init", "long", "T" * 120_000, "--attempts", "1")
     assert run("work", "long", "--solver", "echo", "proved").returncode == 0
