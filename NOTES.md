@@ -27,7 +27,8 @@
   way from the theorem to it passes through. No work is done for its sake.
 - A route with the same steps as an earlier one is ignored, and so is its note.
 - Canceled work isn't a failed attempt. A solver that can't be started, or that uses the terminal,
-  stops its worker with exit code 2, and isn't one either.
+  stops its worker with exit code 2, and isn't one either. The same goes for a solver that fails
+  when standard error can't be written, since that may be why.
 - A solver that's killed while its worker lives has failed. But no failure counts, not even
   `gave-up`, if the worker is stopped within 250 ms, as in a shutdown. So each takes that much longer.
 - There's no time limit by default. A worker that's suspended, or whose solver hangs, keeps its claim.

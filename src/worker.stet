@@ -2,6 +2,7 @@
 import io
 import system
 import tasks
+import unix { Stderr }
 import ./agenda
 import ./derivation { goal_could_help }
 import ./journal { Journal }
@@ -24,6 +25,12 @@ pub data CannotRun { reason: LogLine }
 
 pub CannotRun is Shown {
   fn text(self) -> LogLine { "can't run the solver: {@reason}" }
+}
+
+pub data CannotLog { reason: system.FsError }
+
+pub CannotLog is Shown {
+  fn text(self) -> LogLine { "can't write to standard error: {@reason}" }
 }
 
 type Worker {
@@ -111,7 +118,9 @@ fn Worker.attempt(edit self, solver: Solver, lock: Lock) {
   proved require @is_up_to_date()
   claim if succeeds { @can_catch_up() }
   claim before Journal.record(_, event) {
-    if event is :failed(_) { last outlives_solver returned true }
+    if event is :failed(_) {
+      last outlives_solver returned true and last Stderr.write returned :done
+    }
   }
 
   @say("trying", lock.goal)
@@ -197,11 +206,17 @@ fn Worker.count_failure(edit self, goal: Size, reason: Str) {
     return
   }
 
+  // The solver shares this log. If that's broken, it may be why this one failed, and the rest
+  // would.
+  line = @log_line("failed, because {reason}", goal).unquoted()
+  if Stderr.write("{line}\n") is :failed(e) { fail CannotLog { reason: e } }
+
   failed = Failed { goal: @journal.web.goals[goal].statement, reason }
   tasks.uncanceled(forever, () => @journal.record(:failed(failed)))
-  @say("failed, because {reason}", goal)
 }
 
-fn Worker.say(self, news: Str, goal: Size) {
-  Log.line(system.unquoted_line("{@journal.web.goals[goal].statement}: {news}"))
+fn Worker.say(self, news: Str, goal: Size) { Log.line(@log_line(news, goal)) }
+
+fn Worker.log_line(self, news: Str, goal: Size) -> LogLine {
+  system.unquoted_line("{@journal.web.goals[goal].statement}: {news}")
 }
