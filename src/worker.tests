@@ -112,6 +112,17 @@ test "a solver that crashes, babbles or hangs has failed" {
   })
 }
 
+test "an answer that came in time counts, though its worker was suspended until after the limit" {
+  with_theorem(() => {
+    worker = start_worker("--timeout 2s T,1,proved")
+    wait(500ms)
+    worker.signal(:stop)
+    wait(5s)
+    worker.signal(:cont)
+    expect worker.wait_for_exit(1s) == 0 and worker.stderr() == "T: trying\nT: proved\n"
+  })
+}
+
 test "a solver that can't be run costs no attempt" {
   with_theorem(() => {
     Exec.only_scripts = true
