@@ -123,6 +123,25 @@ test "an answer that came in time counts, though its worker was suspended until 
   })
 }
 
+type Tenths = Int where 0 <= it <= 40
+
+test "a solver is on time or late by its own speed, whenever its worker is suspended" (
+  suspend_after: Tenths,
+  suspend_for: Tenths,
+) {
+  (seconds, news) = each((1, "proved"), (60, "failed, because it took over 2s"))
+  with_theorem(() => {
+    worker = start_in_turn(["--timeout 2s T,{seconds},proved"])[0]
+    wait(100ms * suspend_after)
+    for (signal, tenths) in [(unix.SignalKind.stop, suspend_for), (:cont, 25)] {
+      if worker.exit_code() is none { worker.signal(signal) }
+      wait(100ms * tenths)
+    }
+
+    expect worker.stderr().starts_with("T: trying\nT: {news}\n")
+  })
+}
+
 test "a solver that can't be run costs no attempt" {
   with_theorem(() => {
     Exec.only_scripts = true
