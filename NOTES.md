@@ -34,7 +34,10 @@
 - There's no time limit by default. A worker that's suspended, or whose solver hangs, keeps its claim.
   One that's suspended in the instant of its turn at the journal holds up the others until it resumes.
 - Workers notice each other's results, and deaths, in about 100 ms.
-- What a solver leaves running is killed a second after it exits, and its answer still counts.
+- What a solver leaves running is killed a second after it exits, and its answer still counts,
+  unless that second takes it past `--timeout`.
+- `--timeout` is kept by the worker. So one that's suspended doesn't stop its solver, and takes any
+  answer that's there when it resumes.
 - A claim can't have control characters, even tabs, or space around it.
 - Lines at the end of the journal with wrong checksums are taken for a crash's leftovers, and the
   next writer drops them with a warning. Damage elsewhere stops a command that reads it.

@@ -20,6 +20,8 @@ pub const grace = 2s
 // How long the processes that a solver leaves behind have to finish printing its answer.
 const straggler_time = 1s
 
+const final_ticks = 10
+
 pub fn Solver.run(self, question: Str, lock: Lock) -> Outcome {
   // With a copy of the lock, the goal stays locked until the solver and all that it started are
   // gone, even if the worker is killed.
@@ -41,14 +43,17 @@ pub fn Solver.run(self, question: Str, lock: Lock) -> Outcome {
     input_permit: exec.any_input(),
   }
 
-  var reader = Reader.new()
-  run = exec.run_streaming(
-    exec.any_program(@program.setting(), @arguments),
-    options,
-    timeout: @time_limit,
-    input: question.bytes,
-    stop: exec.StopOptions { grace },
-    chunk => reader.add(chunk),
+  var reader = Reader.new(), is_late = false
+  run = tasks.cancel_when_with(
+    edit is_late,
+    () => exec.run_streaming(
+      exec.any_program(@program.setting(), @arguments),
+      options,
+      input: question.bytes,
+      stop: exec.StopOptions { grace },
+      chunk => reader.add(chunk),
+    ),
+    (edit has_expired) => has_expired = wait_out(@time_limit),
   ) catch e {
     match e {
       Mistake(mistake) => return :broke(mistake.description)
@@ -60,11 +65,19 @@ pub fn Solver.run(self, question: Str, lock: Lock) -> Outcome {
     :exited(0) => :answered(reader.finish() catch mistake { return :broke(mistake.description) })
     :exited(code) => :broke("it exited with code {code}")
     :killed(signal) => :broke("it was killed by signal {signal}")
-    :timed_out => :broke("it took over {@time_limit}")
+    :canceled | :failed(_) if is_late => :broke("it took over {@time_limit}")
     :canceled => :interrupted
     :needs_terminal => :cannot_run("it tried to use the terminal")
     :not_runnable => :cannot_run("it isn't a program")
     :failed(e) => if tasks.is_canceled() { :interrupted } else { :cannot_run("{e}") }
-    :too_large => panic("the output has no limit")
+    :timed_out | :too_large => panic("exec was given no limits")
   }
+}
+
+// Returns false if the task is canceled first. The wait ends in short ticks, so that a worker that
+// was suspended or busy until after the limit still collects an answer that's waiting for it.
+fn wait_out(time_limit: Duration) -> Bool {
+  tick = min(time_limit / final_ticks, 10ms)
+  waits = [time_limit - tick * final_ticks] + List.filled(final_ticks, tick)
+  waits.all(wait => tasks.sleep(wait) is :woke)
 }
