@@ -101,6 +101,11 @@ def test_a_solver_that_babbles_without_end_is_stopped():
     assert start_worker("babble", "yes").wait(30) == 1
 
 
+def test_a_solver_that_babbles_on_one_line_is_stopped():
+    run("init", "one line", "T", "--attempts", "1")
+    assert start_worker("one line", "head -c 100M /dev/zero; sleep 50").wait(30) == 1
+
+
 def test_a_log_that_nobody_reads_any_more_costs_no_attempt():
     run("init", "unread", "T")
     solver = "until [ -e unread.now ]; do sleep 0.02; done; echo thinking >&2; echo proved"
