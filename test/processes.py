@@ -106,6 +106,19 @@ def test_a_solver_that_babbles_on_one_line_is_stopped():
     assert start_worker("one line", "head -c 100M /dev/zero; sleep 50").wait(30) == 1
 
 
+def test_no_part_of_an_answer_can_grow_without_end():
+    # Each stops at 100 MB, so that a worker that keeps it all only fails the test.
+    for number, (start, repeated) in enumerate([
+        ("printf 'proved '", "tr '\\0' x < /dev/zero"),
+        ("printf 'route\\nstep '", "tr '\\0' x < /dev/zero"),
+        ("echo route", "seq -f 'step lemma number %.0f holds' inf"),
+        ("true", "yes 'route by the same old argument\nstep the same old lemma\nend'"),
+    ]):
+        run("init", f"endless{number}", "T", "--attempts", "1")
+        solver = f"{start}; {repeated} | head -c 100M; sleep 50"
+        assert start_worker(f"endless{number}", solver).wait(30) == 1
+
+
 def test_a_log_that_nobody_reads_any_more_costs_no_attempt():
     run("init", "unread", "T")
     solver = "until [ -e unread.now ]; do sleep 0.02; done; echo thinking >&2; echo proved"
