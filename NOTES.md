@@ -7,6 +7,7 @@
   set aside for as long as it could only be finished by arguing in a circle.
 - **How often is a claim tried?** Until three attempts have failed, or as many as `init` was told.
   The count is shared by all solvers, so a weak one can use it up. `retry` starts it again.
+- **How long may an answer be?** Here, 64 MiB, so that a runaway solver can't use up the memory.
 - **Who checks a proof?** Nobody. What a solver or a person says of one claim or route is trusted.
 
 ## Rules that must always hold

@@ -52,7 +52,8 @@ routes that the claim already has. It exits with 0, having printed `proved [NOTE
     end
 
 A claim is one line of text, and steps with the same text are the same claim. Any other output, exit
-code or death is a failed attempt, as is running past `--timeout`. Standard error is free for logs.
+code or death is a failed attempt, as is running past `--timeout` or printing over 64 MiB. Standard
+error is free for logs.
 To be stopped, a solver gets SIGTERM, and SIGKILL 2 seconds later, along with all that it started.
 It has a copy of the claim's lock as descriptor 3, which it should leave alone.
 

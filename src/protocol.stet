@@ -16,9 +16,13 @@ pub fn question(web: Web, goal: Size) -> Text {
 
 pub type Answer = proved(note: Text) | gave_up(reason: Text) | routes(List<Proposal>)
 
+// The spec has no limit, but a solver that never stops printing mustn't use up its worker's memory.
+const max_answer_bytes = 64 << 20
+
 pub table Mistake | description: Str {
   no_answer       | "it printed no answer"
   unknown_word    | "it printed a line that isn't part of an answer"
+  too_long        | "it printed over 64 MiB"
   two_answers     | "it gave more than one answer"
   outside_route   | "it printed a step or an end outside a route"
   bad_step        | "it printed a step that isn't a line of plain text"
@@ -28,11 +32,17 @@ pub table Mistake | description: Str {
 }
 
 // Reads an answer as it arrives, so that a solver that prints something else can be stopped.
-pub type Reader { answer: Answer? = none, route: Proposal? = none, partial_line: List<u8> = [] }
+pub type Reader {
+  answer: Answer? = none,
+  route: Proposal? = none,
+  partial_line: List<u8> = [],
+  bytes_left: Size = max_answer_bytes,
+}
 
 pub fn Reader.new() -> Reader { Reader {} }
 
 pub fn Reader.add(edit self, chunk: [u8]) {
+  @bytes_left = Size.of(@bytes_left - chunk.size) else fail Mistake.too_long
   var rest = chunk
   while rest.cut('\n') is (line, some(after)) {
     @read_line(replace(edit @partial_line, []) + line)
@@ -43,7 +53,7 @@ pub fn Reader.add(edit self, chunk: [u8]) {
 }
 
 pub fn Reader.finish(take self) -> Answer {
-  @add("\n")
+  @read_line(replace(edit @partial_line, []))
   if @route is not none { fail Mistake.unended_route }
   @answer else fail Mistake.no_answer
 }

@@ -51,3 +51,11 @@ test "output that's cut short never gives part of a route" {
     expect answer == :routes([whole[0]])
   }
 }
+
+test "an answer may be as long as the limit, and no longer" {
+  var reader = Reader { bytes_left: 8 }
+  reader.add("proved")
+  reader.add(" x")
+  expect (copy reader).finish() == :proved("x")
+  expect reader.add("y") fails Mistake.too_long
+}
