@@ -85,3 +85,22 @@ test "a proof that was reported outlasts a power cut, though its writer died bef
     expect run_command("report w").exit_code == 0
   })
 }
+
+test "a proof that was reported outlasts a power cut, though nobody had synced the journal's name" {
+  command = each("report x", "work x --solver solver")
+  with_theorem(() => {
+    // `init` was killed just after it named the journal, and a worker just after it added a line.
+    main_host().run_function(() => {
+      io.make_folders("x")
+      io.open_to_write("x/journal", durable: false).add(
+        io.read_text("w/journal")
+          + `d7384562 {"event":"proposed","goal":"T","routes":[{"steps":[]}]}`
+          + "\n"
+      )
+    })
+
+    expect run_command(command).exit_code == 0
+    power_loss()
+    expect run_command("report x").exit_code == 0
+  })
+}
