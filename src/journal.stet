@@ -62,7 +62,10 @@ pub fn open(folder: Path) -> Journal {
 
 // Makes all that has been read durable, since its writer may have been killed before it could.
 pub fn sync(folder: Path) {
-  claim if succeeds { io.sync called }
+  claim if succeeds {
+    (io.sync returned _ and io.sync_parent returned _)
+      or io.sync failed io.Error { reason: :read_only | :unsupported, .. }
+  }
 
   // Some read-only file systems refuse, but have nothing to save.
   io.sync(path_in(folder)) catch io.Error { reason: :read_only | :unsupported, .. } {}
