@@ -60,7 +60,7 @@ pub fn open(folder: Path) -> Journal {
   journal
 }
 
-// Makes all that has been read durable, since its writer may have been killed before it could.
+// Makes all that has been read durable, since its writers may have been killed before they could.
 pub fn sync(folder: Path) {
   claim if succeeds {
     (io.sync returned _ and io.sync_parent returned _)
@@ -68,7 +68,8 @@ pub fn sync(folder: Path) {
   }
 
   // Some read-only file systems refuse, but have nothing to save.
-  io.sync(path_in(folder)) catch io.Error { reason: :read_only | :unsupported, .. } {}
+  io.sync(path_in(folder)) catch io.Error { reason: :read_only | :unsupported, .. } { return }
+  io.sync_parent(path_in(folder))
 }
 
 // Reads what other processes have recorded.
