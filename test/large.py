@@ -51,3 +51,8 @@ pairs = [(n, n + 1) for n in range(1, SIZE, 2)]
 loops = [event for a, b in pairs for event in (route(0, a, b), route(a, b), route(b, a), failure(b))]
 make_folder("loops", loops)
 check("report loops", 3, SIZE + 1)
+
+# A long line of claims that are each equivalent to the next. Only the last has an attempt left.
+line = [event for n in range(1, SIZE) for event in (route(n, n + 1), route(n + 1, n), failure(n))]
+make_folder("equivalents", [route(0, 1), *line])
+check("report equivalents", 3, SIZE + 1)
