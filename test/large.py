@@ -52,7 +52,24 @@ loops = [event for a, b in pairs for event in (route(0, a, b), route(a, b), rout
 make_folder("loops", loops)
 check("report loops", 3, SIZE + 1)
 
-# A long line of claims that are each equivalent to the next. Only the last has an attempt left.
-line = [event for n in range(1, SIZE) for event in (route(n, n + 1), route(n + 1, n), failure(n))]
-make_folder("equivalents", [route(0, 1), *line])
-check("report equivalents", 3, SIZE + 1)
+
+def check_loop(name, routes, left, claims_listed):
+    """Checks a web in which only the claims in `left` may still be tried."""
+    make_folder(name, [*routes, *(failure(n) for n in range(1, SIZE + 1) if n not in left)])
+    check(f"report {name}", 3, claims_listed)
+
+
+def equivalences(pairs):
+    return [event for a, b in pairs for event in (route(a, b), route(b, a))]
+
+
+# Long loops, in which nearly every claim is out of attempts.
+line = [(n, n + 1) for n in range(1, SIZE)]
+onward = [route(a, b) for a, b in line]
+check_loop("equivalents", [route(0, 1), *equivalences(line)], {SIZE}, SIZE + 1)
+check_loop("circle", [route(0, 1), *onward, route(SIZE, 0)], set(), 1)
+check_loop("ring", [route(0, *range(1, SIZE + 1)), *onward, route(SIZE, 1)], {SIZE // 2}, SIZE + 1)
+
+WIDTH = 250
+grid = [(a, b) for a, b in line if a % WIDTH] + [(n, n + WIDTH) for n in range(1, SIZE - WIDTH + 1)]
+check_loop("grid", [route(0, 1), route(0, WIDTH), *equivalences(sorted(grid))], {SIZE}, SIZE + 1)
