@@ -99,5 +99,8 @@ The proofs stop at those calls, and at the web in memory. The rest is **only tes
   solver's helpers end with it, and that one that outlives its worker keeps the claim locked.
   Network file systems weren't tried.
 
-A report on 100,000 claims takes under a second. Workers plan again after every result, so the
-total time grows with the square of the web: four took 52 s to grow and prove 10,000 trivial claims.
+A report on 100,000 claims takes about a second, for the shapes in test/large.py. But where nearly
+all of a loop's claims are out of attempts, and the ways round it are long, the time can grow with
+the square of that loop or faster: a random tangle of 4,000 claims took 4 s, and a two-way ring of
+16,000 took 9 s. Workers plan again after every result, so their total time grows with the square of
+the web at best: four took 52 s to grow and prove 10,000 trivial claims.

@@ -6,20 +6,26 @@ part proofs/circles
 import graph { Components, Graph }
 import ./derivation { Basis, has_plan, has_proof, is_plan, is_way_down, route_could_help }
 import ./dominance { Dominance, Edge }
+import ./layers { Layers }
 import ./proof_web { Route, Web, theorem }
 
-// Returns which routes are circular, of those that aren't dead.
+// Returns which routes are circular, of those that aren't dead. It only looks at the goals that the
+// other routes lead to from the theorem, since no others are needed.
 pub fn find(web: Web, proofs: [Basis?], is_given: [Bool], is_dead: [Bool]) -> List<Bool> {
   proved require derivation.is_exact(web, proofs), are_fair(web, is_given, is_dead)
   claim result.size == web.routes.size
   claim every id, is_circular in result { not is_circular or not route_could_help(web, id) }
 
   circles = Circles.of(web, proofs, is_given, is_dead)
-  var found = List<Bool>()
-  for id in 0..web.routes.size {
-    invariant found.size == id
-
-    found.push(not is_dead[id] and circles.has(web, id))
+  var found = List.filled(web.routes.size, false)
+  var is_visited = List.filled(web.goals.size, false), pending: List<Size> = [theorem]
+  while pending.pop() is some(goal) {
+    if is_visited[goal] or proofs[goal] is not none { continue }
+    is_visited[goal] = true
+    for id in web.goals[goal].routes {
+      if is_dead[id] { continue }
+      if circles.has(web, id) { found[id] = true } else { pending.extend(web.routes[id].steps) }
+    }
   }
 
   found
@@ -37,7 +43,13 @@ pub spec fn are_fair(web: Web, is_given: [Bool], is_dead: [Bool]) -> Bool {
     }
 }
 
-type Circles { dominators: Dominance, components: Components, is_given: [Bool], is_dead: [Bool] }
+type Circles {
+  dominators: Dominance,
+  components: Components,
+  layers: Layers,
+  is_given: [Bool],
+  is_dead: [Bool],
+}
 
 fn Circles.of(web: Web, proofs: [Basis?], is_given: [Bool], is_dead: [Bool]) -> Circles {
   proved require derivation.is_exact(web, proofs), are_fair(web, is_given, is_dead)
@@ -46,7 +58,10 @@ fn Circles.of(web: Web, proofs: [Basis?], is_given: [Bool], is_dead: [Bool]) -> 
   edges = live_edges(web, proofs, is_dead)
   links = Graph.from_edges(web.goals.size, edges) else panic("the web has over 2^30 steps")
   components = links.strongly_connected_components()
-  Circles { dominators: Dominance.of(links, edges, theorem), components, is_given, is_dead }
+  dominators = Dominance.of(links, edges, theorem)
+  has_loops = components.count < web.goals.size
+  layers = if has_loops { Layers.of(web, is_given, dominators) } else { Layers.empty() }
+  Circles { dominators, components, layers, is_given, is_dead }
 }
 
 // Returns an edge from each unproved goal to each unproved step of its routes that aren't dead.
@@ -79,29 +94,38 @@ fn Circles.has(self, web: Web, id: Size) -> Bool {
   if not @dominators.dominates(theorem, route.goal) { return false }
   if route.steps.all(step => @is_clear(step, route.goal)) { return false }
 
-  reached = @search(web, route)
-  usable = reached.keys().filter(goal => not @dominators.dominates(goal, route.goal))
-  cleared = @clear(web, usable, route.goal)
-  prove every goal in reached { @dominators.dominates(goal, route.goal) or usable.has(goal) }
-  prove @is_trap(web, route.goal, reached, cleared)
-  is_circular = route.steps.any(step => not cleared.has(step))
-  prove if is_circular { not route_could_help(web, id) } by {
-    trapped_route_is_useless(self, web, id, reached, cleared)
-  }
+  // A way round is usually near, so the search only widens while none has been found.
+  var limit = 2 * route.steps.size
+  loop {
+    limit *= 4
+    reached = @search(web, route, limit)
+    usable = reached.keys().filter(goal => not @dominators.dominates(goal, route.goal))
+    cleared = @clear(web, usable, route.goal)
+    if route.steps.all(step => cleared.has(step)) { return false }
+    if reached.size >= limit { continue }
 
-  is_circular
+    prove every goal in reached { @dominators.dominates(goal, route.goal) or usable.has(goal) }
+    prove @is_trap(web, route.goal, reached, cleared)
+    prove not route_could_help(web, id) by {
+      trapped_route_is_useless(self, web, id, reached, cleared)
+    }
+
+    return true
+  }
 }
 
-// Returns what the route's steps lead to, nearest first. Only the goals in doubt are searched.
-// Deriving the whole web anew for each route would take a minute on a large one with many loops.
-fn Circles.search(self, web: Web, route: Route) -> Set<Size> {
+// Returns what the route's steps lead to, nearest first, or the first `limit` of that. Only the
+// goals in doubt are searched.
+fn Circles.search(self, web: Web, route: Route, limit: Int) -> Set<Size> {
   proved require @is_dead.size == web.routes.size
   proved require every step in route.steps { step < web.goals.size }
-  claim every step in route.steps { result.has(step) }
-  claim every goal in result { @is_searched(web, route.goal, goal, result.keys()) }
+  claim if result.size < limit {
+    (every step in route.steps { result.has(step) })
+      and every goal in result { @is_searched(web, route.goal, goal, result.keys()) }
+  }
 
   var reached = Set<Size>(), queue = copy route.steps, at: Size = 0
-  while queue.get(at) is some(goal) {
+  while reached.size < limit and queue.get(at) is some(goal) {
     invariant every next in queue { next < web.goals.size }
     invariant every done in queue[..at] { reached.has(done) }
     invariant every done in reached { @is_searched(web, route.goal, done, queue) }
@@ -152,11 +176,12 @@ fn Circles.clear(self, web: Web, usable: [Size], goal: Size) -> Set<Size> {
 }
 
 // Whether it takes no search to see that a possible step doesn't have to rely on the goal or its
-// dominators. Either it can't lead back to them, or it can be tried by itself.
+// dominators: it can't lead back to them, or was derived before them, or can be tried by itself.
 fn Circles.is_clear(self, step: Size, goal: Size) -> Bool {
   claim result == @is_clear_of(step, goal)
 
   if @components.labels[step] != @components.labels[goal] { return true }
+  if @layers.can_do_without(step, goal) { return true }
   @is_given[step] and not @dominators.dominates(step, goal)
 }
 

@@ -21,6 +21,26 @@ pub fn Dominance.dominates(self, above: Int, below: Int) -> Bool {
     and start <= place <= end
 }
 
+// A node's place is after those of the nodes that it dominates.
+pub fn Dominance.place(self, node: Size) -> Size? { @places[node] }
+
+// Takes a value for each node, and returns the least of those of each node's dominators.
+pub fn Dominance.least_above(self, values: [Size]) -> List<Size> {
+  var row = List<Size>.filled(@starts.size, 0)
+  for node, place in @places {
+    if place is some(at) { row[at] = node }
+  }
+
+  var least = copy values, path = List<Size>()
+  for node in reverse row {
+    while path.last() is some(above) and not @dominates(above, node) { _ = path.pop() }
+    if path.last() is some(parent) { least[node] = min(least[node], least[parent]) }
+    path.push(node)
+  }
+
+  least
+}
+
 // Whatever is above the target is at or above the source.
 pub spec fn Dominance.holds_along(self, source: Int, target: Int) -> Bool {
   if @dominates(source, source) {

@@ -120,13 +120,19 @@ fn plain_outlooks(web: Web) -> List<Outlook> {
   is_live = web.routes.map(route => route.steps.all(step => possible.has(step)))
   below = reached(web, proved, none, id => is_live[id])
   without = all_goals(web).map(goal => reached(web, proved, goal, id => is_live[id]))
-  List<Outlook>.filled_by(web.routes.size, id => {
+  outlooks = List<Outlook>.filled_by(web.routes.size, id => {
     route = web.routes[id]
     if not is_live[id] { return :dead }
     if not below.has(route.goal) { return :viable }
     above = all_goals(web).filter(goal => not without[goal].has(route.goal))
     usable = consequences(web, untried, above)
     if route.steps.all(step => usable.has(step)) { :viable } else { :circular }
+  })
+
+  // Nobody asks whether a route is circular if its goal isn't wanted.
+  wanted = reached(web, proved, none, id => outlooks[id] is :viable)
+  List<Outlook>.filled_by(web.routes.size, id => {
+    if is_live[id] and not wanted.has(web.routes[id].goal) { :viable } else { outlooks[id] }
   })
 }
 

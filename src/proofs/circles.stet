@@ -59,6 +59,7 @@ spec fn Circles.is_searched(self, web: Web, goal: Size, step: Size, found: [Size
 
 spec fn Circles.is_clear_of(self, step: Size, goal: Size) -> Bool {
   @components.labels.get(step) != @components.labels.get(goal)
+    or @layers.can_do_without(step, goal)
     or (@is_given.get(step) == true and not @dominators.dominates(step, goal))
 }
 
