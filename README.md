@@ -64,6 +64,9 @@ Nothing checks the mathematics: each proof and route is taken on trust.
 - **The web is what was said.** A proposal adds its routes, each with just its own steps, and no
   others. Only a route that has its own claim as a step is left out, and no event removes one. A
   failure counts once, against its own claim alone, until a retry.
+- **An answer counts for its own claim.** A worker records a proof, routes or a failure only for the
+  claim that it has locked. A route that's read from a solver always has a step, so it can't pass
+  for a direct proof.
 - **The verdict is right.** A claim counts as proved just when it has an argument with no circle. So
   if every route is valid, no false claim counts as proved. The theorem is blocked just when it
   couldn't be proved even if every attempt that's left succeeded. The report's first word gives that

@@ -38,6 +38,14 @@ pub type Reader {
   partial_line: List<u8> = [],
   bytes_left: Size = max_answer_bytes,
 }
+  claim if @answer is some(answer) { has_no_empty_route(answer) }
+
+// The web would take one for a direct proof.
+spec fn has_no_empty_route(answer: Answer) -> Bool {
+  if answer is :routes(routes) {
+    every route in routes { not route.steps.is_empty() }
+  }
+}
 
 pub fn Reader.new() -> Reader { Reader {} }
 
@@ -53,6 +61,8 @@ pub fn Reader.add(edit self, chunk: [u8]) {
 }
 
 pub fn Reader.finish(take self) -> Answer {
+  claim if succeeds { has_no_empty_route(result) }
+
   @read_line(replace(edit @partial_line, []))
   if @route is not none { fail Mistake.unended_route }
   @answer else fail Mistake.no_answer
@@ -89,6 +99,8 @@ fn Reader.read_line(edit self, line: [u8]) {
 }
 
 fn Reader.conclude(edit self, take answer: Answer) {
+  proved require has_no_empty_route(answer)
+
   if @answer is not none { fail Mistake.two_answers }
   @answer = answer
 }

@@ -123,6 +123,12 @@ fn Worker.attempt(edit self, solver: Solver, lock: Lock) {
     }
   }
 
+  claim before Worker.count_failure(_, failed, _) {
+    failed == lock.goal and Worker.conclude(goal: failed) returned some(_)
+  }
+
+  claim before Worker.conclude(_, concluded, _) { concluded == lock.goal }
+
   @say("trying", lock.goal)
   question = protocol.question(@journal.web, lock.goal)
 
@@ -168,8 +174,12 @@ fn Worker.conclude(edit self, goal: Size, outcome: Outcome) -> Text? {
 
   claim before Journal.record(_, event) {
     event is :proposed(proposed)
-      and (outcome is :answered(:proved(_))
-        or (outcome is :answered(:routes(routes)) and proposed.routes == routes))
+      and proposed.goal == (old @journal.web.goals)[goal].statement
+      and match outcome {
+        :answered(:proved(note)) => proposed.routes == [Proposal { steps: [], note }]
+        :answered(:routes(routes)) => proposed.routes == routes
+        else => false
+      }
   }
 
   match outcome {
@@ -201,6 +211,10 @@ fn Worker.record_routes(edit self, goal: Size, routes: [Proposal]) {
 }
 
 fn Worker.count_failure(edit self, goal: Size, reason: Str) {
+  claim before Journal.record(_, event) {
+    event is :failed(failed) and failed.goal == (old @journal.web.goals)[goal].statement
+  }
+
   if not outlives_solver() {
     @say("interrupted", goal)
     return
