@@ -56,6 +56,8 @@ fn Survey.of(web: Web, needs: Needs) -> Survey {
 
   // A goal that has an open route waits for that route, and isn't given to a solver again.
   links = unproved_steps(web, needs.proofs, id => needs.is_open(web, id))
+
+  // allow(slow-guard): it only loops over the one start.
   candidates = links.postorder([theorem])
     .map(goal => Size(goal))
     .filter(goal => needs.is_needed[goal] and web.has_attempts_left(goal))
@@ -127,5 +129,7 @@ fn Survey.detours(self, web: Web, needs: Needs) -> graph.ShortestPaths {
   }
 
   network = Network.from_edges(web.goals.size, edges) else panic("the web has over 2^30 steps")
+
+  // allow(slow-guard): it only loops over the one start.
   network.shortest_paths([theorem], extra_efforts)
 }

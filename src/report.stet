@@ -110,6 +110,8 @@ fn obstacles(web: Web, needs: Needs, route: Size) -> List<Size> {
 // Numbers the goals that the theorem leads to, from 1, with the theorem last.
 fn numbering(links: Graph) -> Map<Size, Int> {
   var numbers = Map<Size, Int>()
+
+  // allow(slow-guard): it only loops over the one start.
   for index, goal in links.postorder([theorem]) { numbers[Size(goal)] = index + 1 }
   numbers
 }
