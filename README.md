@@ -42,6 +42,8 @@ Between equals, they take the claim that more open routes share. A worker stops 
 open route needs the claim.
 
 ## Writing a solver
+Keep the program outside the shared folder, or a worker will refuse to run it.
+
 A solver reads `claim TEXT` and `attempt NUMBER` as the first two lines of its input, and then any
 routes that the claim already has. It exits with 0, having printed `proved [NOTE]`, or
 `gave-up [REASON]`, or one or more routes:
@@ -85,19 +87,23 @@ Nothing checks the mathematics: each proof and route is taken on trust.
   pause in which it wasn't told to stop.
 - **The calls that locks and crashes depend on are made.** A worker reads the journal again between
   locking a claim and taking it, and starts its solver with a copy of the lock. The journal is
-  synced before an event is added and after, and before a report is printed.
+  synced before an event is added and after, and along with its name before a report is printed,
+  unless the file system can't sync.
 
 The proofs stop at those calls, and at the web in memory. The rest is **only tested:**
 - Against slow, plain models on generated webs of up to 40 claims, with up to five steps to a route:
-  that every circular route is found, that there's always a claim to try until the theorem is proved
-  or blocked, and the order of work. On webs of up to six: that an outline cites only earlier lines.
+  that every route that NOTES.md calls circular is found, that there's always a claim to try until
+  the theorem is proved or blocked, and the order of work. On webs of up to six: that an outline
+  cites only earlier lines.
 - By examples and generated events: reading a solver's answer, that the journal reads back as it
   was written, and the report's text after its first word.
 - With workers in simulation: that a solver is stopped when its watch ends and not before, that a
-  proof or a route is kept if it comes as its worker is told to stop, telling an interruption from a solver's
-  own failure, and that workers finish a proof whenever their solver knows enough.
+  proof or a route is kept if it comes as its worker is told to stop, telling an interruption from a
+  solver's own failure, that a suspended worker keeps an answer that came in time, and that workers
+  finish a proof whenever their solver knows enough.
 - In simulation, with kills, power cuts and failing disks: that no recorded or reported result is
-  lost, and that a dead worker costs no attempt.
+  lost, and that a dead worker costs no attempt. A kill, a failed sync and a power cut all in a row
+  can lose results, as NOTES.md says.
 - With real processes, killed at random: that no two solvers have one claim at once. Also that a
   solver's helpers end with it, and that one that outlives its worker keeps the claim locked.
   Network file systems weren't tried.
