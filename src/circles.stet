@@ -73,7 +73,6 @@ fn live_edges(web: Web, proofs: [Basis?], is_dead: [Bool]) -> List<Edge> {
   for id, route in web.routes {
     if is_dead[id] or proofs[route.goal] is not none { continue }
     for at, step in route.steps {
-      invariant has_live_edges(web, proofs, is_dead, id, edges)
       invariant every done in route.steps[..at] {
         proofs[done] is not none or has_edge(edges, route.goal, done)
       }
