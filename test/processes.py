@@ -96,6 +96,60 @@ def test_an_answer_counts_if_the_solver_leaves_a_process_behind():
     assert start_worker("behind", "sleep 50 & echo proved").wait(30) == 0
 
 
+def work_within(limit, folder, script):
+    result = run("work", folder, "--timeout", limit, "--solver", "sh", "--", "-c", script)
+    return result.returncode, result.stdout
+
+
+PROVED = "Proved: T\n\n1. T\n   Directly\n"
+
+
+def blocked(reason):
+    return f"Blocked: T\n\n1. [stuck] T\n   1 attempt failed, the last because {reason}\n"
+
+
+def test_a_helper_does_not_make_a_solver_late():
+    run("init", "a", "T")
+    assert work_within("2s", "a", "sleep 30 >/dev/null & sleep 1.2; echo proved") == (0, PROVED)
+
+    run("init", "b", "T", "--attempts", "1")
+    script = "sleep 30 >/dev/null & echo gave-up too hard"
+    assert work_within("800ms", "b", script) == (1, blocked("it gave up: too hard"))
+    run("retry", "b")
+    assert work_within("800ms", "b", "echo proved; sleep 30") == (1, blocked("it took over 800ms"))
+    run("retry", "b")
+    script = """read -r _ c; sleep 30 &
+        if [ "$c" = T ]; then printf 'route split\\nstep A\\nend\\n'; else echo proved at once; fi"""
+    outline = "Proved: T\n\n1. A\n   Directly: at once\n2. T\n   From 1: split\n"
+    assert work_within("800ms", "b", script) == (0, outline)
+
+
+def wait_for_solver_to_exit(folder):
+    """The solver has to have run `echo $$ > FOLDER.pid`."""
+    def has_exited():
+        try:
+            with open(f"{folder}.pid") as file:
+                pid = file.read()
+        except FileNotFoundError:
+            return False
+        try:
+            with open(f"/proc/{pid.strip()}/stat") as file:
+                return pid != "" and ") Z " in file.read()
+        except (FileNotFoundError, ProcessLookupError):
+            return True
+
+    wait_until(has_exited)
+
+
+def test_stopping_a_worker_keeps_the_proof_of_a_solver_that_left_a_helper():
+    run("init", "kept", "T")
+    worker = start_worker("kept", "echo $$ > kept.pid; sleep 30 >/dev/null & echo proved")
+    wait_for_solver_to_exit("kept")
+    worker.terminate()
+    assert worker.wait(30) == -signal.SIGTERM
+    assert run("report", "kept").stdout == PROVED
+
+
 def test_a_solver_that_babbles_without_end_is_stopped():
     run("init", "babble", "T")
     assert start_worker("babble", "yes").wait(30) == 1
