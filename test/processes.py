@@ -1,6 +1,8 @@
 #!/usr/bin/env python3
 """Tries what only real processes show: the kernel's locks, signals and what solvers leave behind."""
+import concurrent.futures
 import fcntl
+import itertools
 import os
 import random
 import signal
@@ -15,11 +17,13 @@ def run(*arguments):
     return subprocess.run([PROGRAM, *arguments], capture_output=True, text=True, timeout=60)
 
 
-def start_worker(folder, script, log=subprocess.DEVNULL):
+def start_worker(folder, script, log=subprocess.DEVNULL, options=()):
     """Starts a worker whose solver is a shell script, which finds its claim in $claim."""
-    command = [PROGRAM, "work", folder, "--solver", "sh", "--", "-c", "read -r _ claim; " + script]
-    workers.append(subprocess.Popen(command, stdout=subprocess.DEVNULL, stderr=log))
-    return workers[-1]
+    solver = ["--solver", "sh", "--", "-c", "read -r _ claim; " + script]
+    command = [PROGRAM, "work", folder, *options, *solver]
+    worker = subprocess.Popen(command, stdout=subprocess.DEVNULL, stderr=log)
+    workers.append(worker)
+    return worker
 
 
 def wait_until(condition):
@@ -150,6 +154,115 @@ def test_stopping_a_worker_keeps_the_proof_of_a_solver_that_left_a_helper():
     assert run("report", "kept").stdout == PROVED
 
 
+def try_all(check, *choices):
+    """Calls `check` with a new folder and each combination of the choices, several at a time."""
+    def try_one(number, case):
+        folder = f"{check.__name__}{number}"
+        run("init", folder, "T", "--attempts", "1")
+        try:
+            check(folder, *case)
+        except AssertionError as error:
+            raise AssertionError(f"{case}: {error}") from error
+
+    with concurrent.futures.ThreadPoolExecutor(8) as pool:
+        list(pool.map(try_one, itertools.count(), itertools.product(*choices)))
+
+
+HELPERS = [
+    "sleep 30 >/dev/null &",
+    "sleep 30 &",
+    "(trap '' TERM; setsid sleep 30 &);",
+    "(trap 'echo Terminated' TERM; sleep 30 & wait) &",
+]
+ROUTE = "printf 'route\\nstep A\\nend\\n'"
+UNTRIED = "Open: T\n\n1. [ready] T\n"
+SPLIT = "Open: T\n\n1. [ready] A\n2. [waiting] T\n   A route needs 1\n"
+PROVED_FROM_A = "Proved: T\n\n1. A\n   Directly\n2. T\n   From 1\n"
+
+# How a solver ends, the report once its worker has finished, and the report if that was stopped.
+ENDINGS = [
+    ("echo proved", PROVED, PROVED),
+    (ROUTE, PROVED_FROM_A, SPLIT),
+    ("(sleep 0.1; echo proved) & exit 0", PROVED, PROVED),
+    ("echo gave-up too hard", blocked("it gave up: too hard"), UNTRIED),
+    ("echo proved; exit 7", blocked("it exited with code 7"), UNTRIED),
+    ("echo proved; kill -KILL $$", blocked("it was killed by signal 9"), UNTRIED),
+    ("echo route; echo step A", blocked("it left a route without an end"), UNTRIED),
+    ("echo proved; echo QED", blocked("it printed a line that isn't part of an answer"), UNTRIED),
+]
+LIMIT = ["--timeout", "900ms"]  # This runs out during the helpers' second.
+STOPS = [signal.SIGTERM, signal.SIGINT, signal.SIGHUP]
+
+
+def report_after(folder, script, stop=None):
+    """Runs a worker whose solver does this for T. It has LIMIT, or else is sent `stop`."""
+    script = f'[ "$claim" = T ] || exec echo proved; echo $$ > {folder}.pid; {script}'
+    worker = start_worker(folder, script, options=[] if stop else LIMIT)
+    if stop:
+        wait_for_solver_to_exit(folder)
+        worker.send_signal(stop)
+    worker.wait(30)
+    return run("report", folder).stdout
+
+
+def test_a_solver_that_has_exited_is_judged_alike_whatever_it_left_running():
+    def limited(folder, helper, ending):
+        script, expected, _ = ending
+        report = report_after(folder, f"{helper} {script}")
+        assert report == expected, report
+
+    def stopped(folder, helper_and_stop, ending):
+        (helper, stop), (script, _, expected) = helper_and_stop, ending
+        report = report_after(folder, f"{helper} {script}", stop)
+        assert report == expected, report
+
+    try_all(limited, ["", *HELPERS], ENDINGS)
+    # The last ending is a failure at once, and so isn't there to be stopped.
+    try_all(stopped, zip(HELPERS, itertools.cycle(STOPS)), ENDINGS[:-1])
+
+
+def test_a_solver_that_is_still_running_has_no_answer_whatever_it_has_printed():
+    def unfinished(folder, helper, script, stop):
+        solver = f"{helper} {script}; touch {folder}.printed; sleep 30 >&2 & wait"
+        worker = start_worker(folder, solver, options=[] if stop else LIMIT)
+        if stop:
+            wait_until(lambda: os.path.exists(f"{folder}.printed"))
+            worker.send_signal(stop)
+        worker.wait(30)
+        report = run("report", folder).stdout
+        assert report == (UNTRIED if stop else blocked("it took over 900ms")), report
+
+    scripts = ["echo proved", "echo proved; exec >&-", f"trap 'exit 0' TERM; {ROUTE}"]
+    try_all(unfinished, ["", *HELPERS[:2]], scripts, [None, signal.SIGTERM])
+
+
+def test_a_claim_stays_locked_until_the_helpers_of_a_solver_that_has_exited_are_gone():
+    def locked(folder, stop):
+        helper = f"trap '' TERM; flock 9; touch {folder}.started; sleep 50"
+        script = f"""echo $$ > {folder}.pid; setsid sh -c "{helper}" 9> {folder}.held 3>&- &
+            until [ -e {folder}.started ]; do sleep 0.01; done; echo proved"""
+        worker = start_worker(folder, script, options=[] if stop else LIMIT)
+        wait_for_solver_to_exit(folder)
+        if stop:
+            worker.send_signal(stop)
+        wait_until(lambda: not is_held(f"{folder}/locks/0"))
+        assert not is_held(f"{folder}.held")
+        worker.wait(30)
+
+    try_all(locked, [None, signal.SIGKILL, *STOPS])
+
+
+def test_a_proof_is_kept_if_its_claim_stops_being_needed_while_helpers_linger():
+    run("init", "spare", "T")
+    run("route", "spare", "T", "A")
+    worker = start_worker("spare", "echo $$ > spare.pid; sleep 30 & echo proved")
+    wait_for_solver_to_exit("spare")
+    run("route", "spare", "T", "B")
+    assert start_worker("spare", "echo proved").wait(30) == 0 and worker.wait(30) == 0
+    with open("spare/journal") as journal:
+        assert '"goal":"A"' in journal.read()
+
+
 def test_a_solver_that_babbles_without_end_is_stopped():
     run("init", "babble", "T")
     assert start_worker("babble", "yes").wait(30) == 1
@@ -229,6 +342,10 @@ def test_workers_that_keep_being_killed_finish_the_proof():
     with open("storm/journal") as journal:
         assert len(journal.readlines()) == 1 + 199  # Each claim was answered exactly once.
 
+
+# Workers would inherit these if they were ignored, as they are in the background or under nohup.
+for number in STOPS:
+    signal.signal(number, signal.SIG_DFL)
 
 try:
     for name, test in list(globals().items()):
