@@ -30,10 +30,13 @@
    itself. When there's such a route, it is proved.
 2. Work is canceled only when no open route needs it.
 3. A dead worker's claim reopens without counting as a failed attempt.
-4. No two solvers work on the same claim at once.
+4. No two solvers work on the same claim at once, and a solver's helpers count as part of it.
 5. A result that was recorded, or shown in a report, is never lost, whoever is killed and whenever
    the power fails.
 6. Workers don't give up, or wait forever, while there's a claim to try that could finish the proof.
+7. A proof or a route from a solver that exited with 0 within its limit isn't lost because of
+   anything that it left running.
+8. Stopping a worker never costs an attempt.
 
 ## Other rules that a user would notice
 - A claim with an open route isn't given to a solver again. It is when its routes have all ended, or
@@ -55,8 +58,9 @@
 - A solver gets SIGKILL with no SIGTERM first if its worker is killed outright, or if it's stopped
   with more of its question unread than a pipe holds.
 - Workers notice each other's results, and deaths, in about 100 ms.
-- What a solver leaves running is killed a second after it exits, and its answer still counts,
-  unless that second takes it past `--timeout`.
+- Helpers get their whole second even if the limit passes, the worker is told to stop or the claim
+  stops being needed. The answer is recorded after that, so a worker that's killed outright in that
+  second, or by a second Ctrl-C, records nothing.
 - `--timeout` is kept by the worker. So one that's suspended doesn't stop its solver, and takes any
   answer that's there when it resumes.
 - A claim can't have control characters, even tabs, or space around it.

@@ -1,7 +1,9 @@
 // Runs the user's solver once.
 import cli
 import exec
+import net
 import tasks
+import unix { Machine, ProcessControl }
 import ./locks { Lock }
 import ./protocol { Answer, Mistake, Reader }
 
@@ -20,15 +22,25 @@ pub const grace = 2s
 // How long the processes that a solver leaves behind have to finish printing its answer.
 const straggler_time = 1s
 
+// How long the output is read after that, if it was handed to a process that the solver didn't
+// start.
+const outsider_time = 200ms
+
 const final_ticks = 10
+const chunk_bytes = 64 << 10
 
 pub fn Solver.run(self, question: Str, lock: Lock) -> Outcome {
   // With a copy of the lock, the goal stays locked until the solver and all that it started are
   // gone, even if the worker is killed.
-  claim before exec.run_streaming(_, start) {
+  claim before exec.start(_, start) {
     any Exec.from_file(file, _) returned :ok(descriptor) {
       file == lock.file.handle and start.extra_fds == [descriptor.id()]
     }
+  }
+
+  // Its caller may then let go of the lock.
+  claim after exec.start(_, _) returned :started(_) {
+    Exec.has_ended returned true or exec.stop called
   }
 
   lock_copy = match Exec.from_file(lock.file.handle, 0) {
@@ -37,42 +49,133 @@ pub fn Solver.run(self, question: Str, lock: Lock) -> Outcome {
   }
 
   options = exec.Start {
+    input: :pipe,
+    output: :pipe,
     error: :inherit,
     group: :tree(straggler_time),
     extra_fds: [lock_copy.id()],
     input_permit: exec.any_input(),
   }
 
-  var reader = Reader.new(), is_late = false
-  run = tasks.cancel_when_with(
-    edit is_late,
-    () => exec.run_streaming(
-      exec.any_program(@program.setting(), @arguments),
-      options,
-      input: question.bytes,
-      stop: exec.StopOptions { grace },
-      chunk => reader.add(chunk),
-    ),
-    (edit has_expired) => has_expired = wait_out(@time_limit),
-  ) catch e {
-    match e {
-      Mistake(mistake) => return :broke(mistake.description)
-      exec.RunError(error) => error.result
-    }
+  child = match exec.start(exec.any_program(@program.setting(), @arguments), options) {
+    :started(started) => started
+    :not_runnable => return :cannot_run("it isn't a program")
+    :failed(e) => return if tasks.is_canceled() { :interrupted } else { :cannot_run("{e}") }
   }
 
-  match run.status {
-    :exited(0) => :answered(reader.finish() catch mistake { return :broke(mistake.description) })
+  // So it can be waited for more than once, and counts as stopped only if it used the terminal.
+  Exec.defer_reaping(child, true)
+  input = Exec.stream(child, :input) else panic("the input is a pipe")
+  output = Exec.stream(child, :output) else panic("the output is a pipe")
+
+  var is_asked = false
+  outcome = tasks.cancel_when_with(
+    edit is_asked,
+    () => watch(child, output, @time_limit) catch mistake { :broke(mistake.description) },
+    (edit is_sent) => {
+      if Net.write(input, question) is :sent | :closed {
+        Net.close(input)
+        is_sent = true
+      }
+
+      wait_for_cancel()
+    },
+  )
+
+  if not Exec.has_ended(child) {
+    // With time to clean up, it could act on half a question.
+    time = if is_asked { grace } else { 0s }
+    tasks.uncanceled(
+      forever,
+      () => tasks.cancel_when(
+        () => _ = exec.stop(child, :term, time),
+        () => read_until_canceled(output, _ => {}),
+      ),
+    )
+  }
+
+  // Canceled work isn't a failure, so only its progress counts.
+  is_failure = outcome is :broke(_) | :answered(:gave_up(_))
+  if is_failure and tasks.is_canceled() { :interrupted } else { outcome }
+}
+
+// Follows a solver until it has exited and its helpers are gone, or until it has to be stopped.
+fn watch(child: exec.Child, output: net.ConnId, time_limit: Duration) -> Outcome {
+  // Neither the limit nor a cancel has any say once the solver has exited, and it has no answer
+  // until then.
+  claim if succeeds {
+    (collect returned result) or (last has_exited returned false and result is not :answered(_))
+  }
+
+  claim before collect(_, _, _) { has_exited returned true }
+
+  var reader = Reader.new()
+  (mistake, is_late, end, _) = tasks.race(
+    () => {
+      read_until_canceled(output, chunk => reader.add(chunk)) catch mistake { return some(mistake) }
+      none
+    },
+    () => wait_out(time_limit),
+    () => Exec.wait(child),
+    () => wait_for_exit(child),
+  )
+
+  if mistake is some(found) { fail found }
+  if has_exited(child) {
+    return tasks.uncanceled(forever, () => collect(child, output, reader))
+  }
+
+  if end is :stopped(_) { return :cannot_run("it tried to use the terminal") }
+  if is_late { :broke("it took over {time_limit}") } else { :interrupted }
+}
+
+// Gives the helpers of a solver that has exited their time, and then judges it.
+fn collect(child: exec.Child, output: net.ConnId, take reader: Reader) -> Outcome {
+  tasks.cancel_when(
+    () => read_to_end(output, chunk => reader.add(chunk)),
+    () => {
+      _ = exec.wait_for_end(child)
+      _ = wait_out(outsider_time)
+    },
+  )
+
+  match exec.wait_for_end(child) {
+    :exited(0) => :answered(reader.finish())
     :exited(code) => :broke("it exited with code {code}")
     :killed(signal) => :broke("it was killed by signal {signal}")
-    :canceled | :failed(_) if is_late => :broke("it took over {@time_limit}")
-    :canceled => :interrupted
-    :needs_terminal => :cannot_run("it tried to use the terminal")
-    :not_runnable => :cannot_run("it isn't a program")
-    :failed(e) => if tasks.is_canceled() { :interrupted } else { :cannot_run("{e}") }
-    :timed_out | :too_large => panic("exec was given no limits")
+    :gone | :timed_out => panic("nothing else reaps the solver or ends this wait")
   }
 }
+
+// To exec, a solver hasn't ended until all its helpers have. These two ask about its own process.
+fn has_exited(child: exec.Child) -> Bool {
+  Exec.has_ended(child) or Machine.process(Exec.pid(child)) is :failed(:missing)
+}
+
+fn wait_for_exit(child: exec.Child) {
+  pid = Exec.pid(child)
+  if pid > 0 and Machine.process(pid) is :ok(process) and process.start_time is some(start_time) {
+    _ = ProcessControl.wait_for_exit(pid, start_time)
+  }
+
+  if not has_exited(child) { wait_for_cancel() }
+}
+
+// Also returns if the task is canceled.
+fn read_to_end<E>(output: net.ConnId, handle: fn([u8]) fails E) {
+  var chunk = List<u8>()
+  while Net.read(output, edit chunk, chunk_bytes) is :ok(_) {
+    handle(chunk)
+    chunk.clear()
+  }
+}
+
+fn read_until_canceled<E>(output: net.ConnId, handle: fn([u8]) fails E) {
+  read_to_end(output, handle)
+  wait_for_cancel()
+}
+
+fn wait_for_cancel() { _ = tasks.sleep(forever) }
 
 // Returns false if the task is canceled first. The wait ends in short ticks, so that a worker that
 // was suspended or busy until after the limit still collects an answer that's waiting for it.
