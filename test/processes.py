@@ -263,6 +263,11 @@ def test_a_proof_is_kept_if_its_claim_stops_being_needed_while_helpers_linger():
         assert '"goal":"A"' in journal.read()
 
 
+def test_a_helper_that_prints_a_stray_line_does_not_spoil_a_proof():
+    run("init", "stray", "T", "--attempts", "1")
+    assert report_after("stray", "(sleep 0.5; echo server idle) & echo proved") == PROVED
+
+
 def test_a_solver_that_babbles_without_end_is_stopped():
     run("init", "babble", "T")
     assert start_worker("babble", "yes").wait(30) == 1
