@@ -268,6 +268,51 @@ def test_a_helper_that_prints_a_stray_line_does_not_spoil_a_proof():
     assert report_after("stray", "(sleep 0.5; echo server idle) & echo proved") == PROVED
 
 
+# Waits until the solver is a zombie, and a little longer for its worker to see that.
+AFTER_EXIT = "until grep -q ') Z ' /proc/$$/stat; do sleep 0.01; done; sleep 0.3"
+
+
+def test_nothing_that_a_helper_prints_later_spoils_a_proof_or_a_route():
+    def spoiled(folder, ending, afterword, stop):
+        script, finished, stopped = ending
+        report = report_after(folder, f"({AFTER_EXIT}; {afterword}) & {script}", stop)
+        assert report == (stopped if stop else finished), report
+
+    endings = [
+        ("echo proved", PROVED, PROVED),
+        (ROUTE, PROVED_FROM_A, SPLIT),
+        ("printf 'route\\nstep A\\nend'", PROVED_FROM_A, SPLIT),
+    ]
+    afterwords = [
+        "yes",
+        "echo gave-up",
+        "cat /dev/zero",
+        "printf 'route\\nstep B\\n'; sleep 30",
+        "printf rou; sleep 30",
+    ]
+    try_all(spoiled, endings, afterwords, [None, signal.SIGTERM])
+
+
+def test_a_helper_that_is_cut_off_gives_its_complete_routes_and_no_part_of_another():
+    def cut_off(folder, case):
+        printed, expected = case
+        report = report_after(folder, f"({AFTER_EXIT}; printf '{printed}'; sleep 30) &")
+        assert report == expected, report
+
+    unended = blocked("it left a route without an end")
+    try_all(cut_off, [
+        ("route\\nstep A\\nend\\nroute\\nstep B\\n", PROVED_FROM_A),
+        ("route\\nstep A\\n", unended),
+        ("route\\nstep A\\nproved\\n", unended),
+    ])
+
+
+def test_a_solver_answers_for_its_own_unended_route_if_no_helper_has_its_output():
+    run("init", "own", "T", "--attempts", "1")
+    script = f"sleep 30 >/dev/null & sleep 0.3; {ROUTE}; echo route"
+    assert report_after("own", script) == blocked("it left a route without an end")
+
+
 def test_a_solver_that_babbles_without_end_is_stopped():
     run("init", "babble", "T")
     assert start_worker("babble", "yes").wait(30) == 1
