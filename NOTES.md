@@ -58,6 +58,9 @@
 - A solver gets SIGKILL with no SIGTERM first if its worker is killed outright, or if it's stopped
   with more of its question unread than a pipe holds.
 - Workers notice each other's results, and deaths, in about 100 ms.
+- After a solver has exited, a helper's first mistake ends the reading. It fails the attempt only if
+  there's no proof or complete route by then. If a helper still has the output when the solver
+  exits, a last route or line that's never finished is taken for the helper's.
 - Helpers get their whole second even if the limit passes, the worker is told to stop or the claim
   stops being needed. The answer is recorded after that, so a worker that's killed outright in that
   second, or by a second Ctrl-C, records nothing.

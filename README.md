@@ -57,10 +57,10 @@ A claim is one line of text, and steps with the same text are the same claim. An
 code or death is a failed attempt, as is running past `--timeout` or printing over 64 MiB. Standard
 error is free for logs.
 
-`--timeout` measures the solver's own process, from its start to its exit. Any helpers that it leaves
-running get a second to finish printing, and are then killed. Its proof or routes are kept even if
-the worker is stopped in that second. A solver that's still running has no answer, whatever it has
-printed.
+`--timeout` measures the solver's own process, from its start to its exit. Any helpers that it
+leaves running get a second to finish printing, and are then killed. Its proof or complete routes
+are kept even if the worker is stopped in that second, or a helper then prints something that's no
+part of an answer. A solver that's still running has no answer, whatever it has printed.
 
 To be stopped, a solver gets SIGTERM, and SIGKILL 2 seconds later, along with all that it started.
 It has a copy of the claim's lock as descriptor 3, which it should leave alone.

@@ -104,3 +104,44 @@ fn Reader.conclude(edit self, take answer: Answer) {
   if @answer is not none { fail Mistake.two_answers }
   @answer = answer
 }
+
+// Reads on after a solver has exited, while its helpers have its output. They may finish its answer
+// or add routes, but a mistake only ends the reading, and costs no proof or complete route.
+pub type Sequel { reader: Reader, own_answer: Answer?, mistake: Mistake? = none }
+  claim if @own_answer is some(answer) { has_no_empty_route(answer) }
+
+pub fn Sequel.new(take reader: Reader) -> Sequel {
+  own_answer = some((copy reader).finish()) catch _ { none }
+  Sequel { reader, own_answer }
+}
+
+pub fn Sequel.add(edit self, chunk: [u8]) {
+  if @mistake is none {
+    @reader.add(chunk) catch mistake { @mistake = mistake }
+  }
+}
+
+pub fn Sequel.finish(take self) -> Answer {
+  claim if succeeds { has_no_empty_route(result) }
+  claim if route_count(old @own_answer) > 0 { succeeds }
+
+  // A proof in the middle of a route isn't one.
+  is_misplaced = @reader.route is not none and @reader.answer is some(:proved(_))
+  so_far = if is_misplaced { none } else { @reader.answer }
+  {
+    if @mistake is some(mistake) { fail mistake }
+    @reader.finish()
+  } catch mistake {
+    best = if route_count(so_far) > route_count(@own_answer) { so_far } else { @own_answer }
+    if best is some(answer) and route_count(best) > 0 { answer } else { fail mistake }
+  }
+}
+
+// A direct proof is a route with no steps.
+fn route_count(answer: Answer?) -> Size {
+  match answer {
+    some(:proved(_)) => 1
+    some(:routes(routes)) => routes.size
+    some(:gave_up(_)) | none => 0
+  }
+}

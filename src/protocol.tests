@@ -59,3 +59,53 @@ test "an answer may be as long as the limit, and no longer" {
   expect (copy reader).finish() == :proved("x")
   expect reader.add("y") fails Mistake.too_long
 }
+
+fn read_with_sequel(own: [u8], later: [u8]) -> Answer {
+  var reader = Reader.new()
+  reader.add(own)
+  var sequel = Sequel.new(reader)
+  for chunk in later.chunks(5) { sequel.add(chunk) }
+  sequel.finish()
+}
+
+test "a helper may finish an answer from any point" {
+  whole = each("proved by ring\n", "gave-up too hard", two_routes)
+  for at in 0..=whole.size {
+    expect read_with_sequel(whole.bytes[..at], whole.bytes[at..]) == read(whole)
+  }
+}
+
+table Scrap | text: Str {
+  proof     | "proved"
+  surrender | "gave-up"
+  route     | "route\n"
+  step      | "step B\n"
+  end       | "end"
+  noise     | "idle"
+  newline   | "\n"
+}
+
+test "whatever a helper prints, the solver's proof or routes stand" (scraps: List<Scrap>) {
+  later = scraps.map(scrap => scrap.text).join("")
+  ending = each("", "\n")
+  expect read_with_sequel("proved{ending}", later) is :proved(_)
+
+  :routes(own) = read(two_routes) else panic("it has routes")
+  expect read_with_sequel("{two_routes}{ending}", later) is :routes(all)
+    and all.first_items(2) == own
+}
+
+test "a helper that's cut short gives its complete routes, and never part of one" {
+  :routes(whole) = read(two_routes) else panic("it has routes")
+  first_size = (two_routes.find_bytes("end") else panic("it has an end")) + 3
+  for size in 0..two_routes.size {
+    answer = some(read_with_sequel("", two_routes.bytes[..size])) catch _ { none }
+    expect answer == if size < first_size { none } else { some(Answer.routes([whole[0]])) }
+  }
+}
+
+test "a helper's mistake counts if there's nothing to keep" {
+  expect read_with_sequel("", "idle\nproved\n") fails Mistake.unknown_word
+  expect read_with_sequel("gave-up\n", "proved\n") fails Mistake.two_answers
+  expect read_with_sequel("route\nstep A\n", "proved\n") fails Mistake.unended_route
+}

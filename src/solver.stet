@@ -5,7 +5,7 @@ import net
 import tasks
 import unix { Machine, ProcessControl }
 import ./locks { Lock }
-import ./protocol { Answer, Mistake, Reader }
+import ./protocol { Answer, Reader, Sequel }
 
 pub data Solver { program: cli.Setting, arguments: List<Text>, time_limit: Duration }
 
@@ -131,16 +131,29 @@ fn watch(child: exec.Child, output: net.ConnId, time_limit: Duration) -> Outcome
 
 // Gives the helpers of a solver that has exited their time, and then judges it.
 fn collect(child: exec.Child, output: net.ConnId, take reader: Reader) -> Outcome {
+  claim if succeeds and result is :answered(_) { exec.wait_for_end returned :exited(0) }
+
+  // All that it printed itself is in the pipe by now, and any mistake in that is its own.
+  if not read_waiting(output, edit reader) {
+    return failed_exit(child) else :answered(reader.finish())
+  }
+
+  var sequel = Sequel.new(reader)
   tasks.cancel_when(
-    () => read_to_end(output, chunk => reader.add(chunk)),
+    () => read_to_end(output, chunk => sequel.add(chunk)),
     () => {
       _ = exec.wait_for_end(child)
       _ = wait_out(outsider_time)
     },
   )
 
+  failed_exit(child) else :answered(sequel.finish())
+}
+
+// Waits until the helpers are gone. Returns none if the solver exited with 0.
+fn failed_exit(child: exec.Child) -> Outcome? {
   match exec.wait_for_end(child) {
-    :exited(0) => :answered(reader.finish())
+    :exited(0) => none
     :exited(code) => :broke("it exited with code {code}")
     :killed(signal) => :broke("it was killed by signal {signal}")
     :gone | :timed_out => panic("nothing else reaps the solver or ends this wait")
@@ -159,6 +172,17 @@ fn wait_for_exit(child: exec.Child) {
   }
 
   if not has_exited(child) { wait_for_cancel() }
+}
+
+// Reads what has arrived, and returns whether some process could still add to it.
+fn read_waiting(output: net.ConnId, edit reader: Reader) -> Bool {
+  var chunk = List<u8>()
+  loop {
+    :ok(size) = Net.read_some(output, edit chunk, chunk_bytes) else return false
+    if size == 0 { return true }
+    reader.add(chunk)
+    chunk.clear()
+  }
 }
 
 // Also returns if the task is canceled.
