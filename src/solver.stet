@@ -82,21 +82,25 @@ pub fn Solver.run(self, question: Str, lock: Lock) -> Outcome {
     },
   )
 
+  // Canceled work isn't a failure, so only its progress counts.
+  is_excused = tasks.is_canceled() and outcome is :broke(_) | :answered(:gave_up(_))
+
+  // With time to clean up, a solver could act on half a question.
   if not Exec.has_ended(child) {
-    // With time to clean up, it could act on half a question.
-    time = if is_asked { grace } else { 0s }
-    tasks.uncanceled(
-      forever,
-      () => tasks.cancel_when(
-        () => _ = exec.stop(child, :term, time),
-        () => read_until_canceled(output, _ => {}),
-      ),
-    )
+    stop(child, output, if is_asked { grace } else { 0s })
   }
 
-  // Canceled work isn't a failure, so only its progress counts.
-  is_failure = outcome is :broke(_) | :answered(:gave_up(_))
-  if is_failure and tasks.is_canceled() { :interrupted } else { outcome }
+  if is_excused { :interrupted } else { outcome }
+}
+
+// What the solver prints as it cleans up is read, so that it doesn't block, and then dropped.
+fn stop(child: exec.Child, output: net.ConnId, cleanup_time: Duration) {
+  tasks.uncanceled(forever, () => {
+    tasks.cancel_when(
+      () => _ = exec.stop(child, :term, cleanup_time),
+      () => read_until_canceled(output, _ => {}),
+    )
+  })
 }
 
 // Follows a solver until it has exited and its helpers are gone, or until it has to be stopped.

@@ -263,6 +263,18 @@ def test_a_proof_is_kept_if_its_claim_stops_being_needed_while_helpers_linger():
         assert '"goal":"A"' in journal.read()
 
 
+def test_a_late_solver_has_failed_though_its_claim_stops_being_needed_as_it_cleans_up():
+    run("init", "tardy", "T")
+    run("route", "tardy", "T", "A")
+    run("route", "tardy", "T", "B")
+    cleanup = "head -c 1M /dev/zero; touch tardy.cleaning; sleep 30"
+    worker = start_worker("tardy", f"trap '{cleanup}' TERM; sleep 30 & wait", options=LIMIT)
+    wait_until(lambda: os.path.exists("tardy.cleaning"))
+    assert start_worker("tardy", "echo proved").wait(30) == 0 and worker.wait(30) == 0
+    with open("tardy/journal") as journal:
+        assert "it took over 900ms" in journal.read()
+
+
 def test_a_helper_that_prints_a_stray_line_does_not_spoil_a_proof():
     run("init", "stray", "T", "--attempts", "1")
     assert report_after("stray", "(sleep 0.5; echo server idle) & echo proved") == PROVED
