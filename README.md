@@ -109,7 +109,7 @@ The proofs stop at those calls, and at the web in memory. The rest is **only tes
   finish a proof whenever their solver knows enough.
 - In simulation, with kills, power cuts and failing disks: that no recorded or reported result is
   lost, and that a dead worker costs no attempt. A kill, a failed sync and a power cut all in a row
-  can lose results, as NOTES.md says.
+  can lose results, so that's promised only on a disk that reports no errors.
 - With real processes, killed at random: that no two solvers have one claim at once. Also that a
   solver's helpers end with it, and that one that outlives its worker keeps the claim locked.
   Network file systems weren't tried.
