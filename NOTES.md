@@ -4,6 +4,9 @@
 - **Does rule 7 cover what a helper prints before its solver's exit has been seen?** Not here. They
   share one output, so nothing tells whose a line is, and a stray one fails the attempt. That
   includes a line printed as the solver exits, or later while the worker is suspended.
+- **Does it cover a helper that can't be killed, as under sudo?** Not at a stop. The solver's exit
+  code is only known once its helpers are gone or given up on, which can take 10 s, and a worker
+  that's told to stop has 6 s. This wasn't tried.
 
 ## Decisions
 - Claims with the same text are the same, and solvers and people are trusted.

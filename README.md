@@ -91,8 +91,11 @@ Nothing checks the mathematics: each proof and route is taken on trust.
   finish while the theorem is open, unless it's told to stop or meets an error. Given that a solver
   was interrupted or couldn't start, its worker records nothing. It records a failure only after a
   pause in which it wasn't told to stop.
+- **An answer needs an exit.** A worker takes an answer only from a solver that it has seen exit,
+  and only if the exit code was 0.
 - **The calls that locks and crashes depend on are made.** A worker reads the journal again between
-  locking a claim and taking it, and starts its solver with a copy of the lock. The journal is
+  locking a claim and taking it, and starts its solver with a copy of the lock. Before it goes on,
+  it has seen the solver and its helpers end, or has called for them to be stopped. The journal is
   synced before an event is added and after, and along with its name before a report is printed,
   unless the file system can't sync.
 
@@ -113,6 +116,9 @@ The proofs stop at those calls, and at the web in memory. The rest is **only tes
 - With real processes, killed at random: that no two solvers have one claim at once. Also that a
   solver's helpers end with it, and that one that outlives its worker keeps the claim locked.
   Network file systems weren't tried.
+- With real processes, for several kinds of helper: that a solver that has exited is never called
+  late, that its proof or routes outlast a stop and whatever its helpers print afterward, that one
+  that's still running has no answer, and that the claim stays locked until the helpers are gone.
 
 A report on 100,000 claims takes about a second, for the shapes in test/large.py. But where nearly
 all of a loop's claims are out of attempts, and the ways round it are long, the time can grow with

@@ -38,6 +38,8 @@ pub fn Solver.run(self, question: Str, lock: Lock) -> Outcome {
     }
   }
 
+  claim if result is :answered(_) { watch returned result }
+
   // Its caller may then let go of the lock.
   claim after exec.start(_, _) returned :started(_) {
     Exec.has_ended returned true or exec.stop called
