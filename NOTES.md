@@ -12,7 +12,7 @@
 - Claims with the same text are the same, and solvers and people are trusted.
 - Only a route that has its own claim as a step is refused outright. A circle that another one hides
   may cost some needless work.
-- The count of attempts, which all solvers share, the limit of 64 MiB and today's speeds stay.
+- What counts as a failed attempt, the limit of 64 MiB and today's speeds stay.
 - A solver kept in the shared folder is refused, since anyone who can write there could replace it.
 - Rule 5 is promised only on a disk that reports no errors. The tests with failing disks stay.
 - A worker that's suspended during its turn at the journal may hold up the others until it resumes.
@@ -22,13 +22,19 @@
    itself. When there's such a route, it is proved.
 2. Work is canceled only when no open route needs it.
 3. A dead worker's claim reopens without counting as a failed attempt.
-4. No two solvers work on the same claim at once, and a solver's helpers count as part of it.
+4. No two solvers work on the same claim at once, whatever their names, and a solver's helpers count
+   as part of it.
 5. On a disk that reports no errors, a result that was recorded, or shown in a report, is never
    lost, whoever is killed and whenever the power fails.
 6. Workers don't give up, or wait forever, while there's a claim to try that could finish the proof.
+   This assumes that each solver has a worker, and one that wasn't started with `--no-wait`.
 7. A proof or a route from a solver that exited with 0 within its limit isn't lost because of
    anything that it left running.
 8. Stopping a worker never costs an attempt.
+9. A worker takes a claim only in its solver's turn, and a failure counts only against the solver
+   that made it. The turn belongs to the first listed solver that has attempts left on the claim.
+10. The theorem is blocked just when it couldn't be proved even if every attempt left to every
+    solver succeeded.
 
 ## Other rules that a user would notice
 - A claim with an open route isn't given to a solver again. It is when its routes have all ended, or
@@ -37,7 +43,17 @@
 - A route is circular if it can't be finished without its own claim, or without a claim that every
   way from the theorem to it passes through, even by circular routes. It makes none of its steps
   needed.
-- A route with the same steps as an earlier one is ignored, and so is its note.
+- A route with the same steps as an earlier one is ignored, and so are its note and who gave it.
+- If `enlist` or `retry` moves a turn, an attempt under way goes on while its claim is needed, and
+  its result counts as usual. But if `enlist` leaves the claim stuck, it isn't needed, and the
+  attempt is canceled.
+- A solver that's set aside keeps its place in the list, and its failures, which still show in
+  reports and count toward the order of work.
+- Names that differ in case are different solvers.
+- A worker says whose the ready claims are even with `--no-wait`. It says so again only when the
+  names change, or after an attempt of its own. A claim that's running may still count as ready.
+- Versions from before the list of solvers can use a folder until it's given a list, or has an
+  `enlist` or a `retry --as`. Then they stop, and say that the journal may be from a newer version.
 - Canceled work isn't a failed attempt. A solver that can't be started, or that uses the terminal,
   stops its worker with exit code 2, and isn't one either. The same goes for a solver that fails
   when standard error can't be written, since that may be why.
