@@ -1,12 +1,7 @@
 # Notes
 
 ## Open questions about the spec
-- **Does rule 7 cover what a helper prints before its solver's exit has been seen?** Not here. They
-  share one output, so nothing tells whose a line is, and a stray one fails the attempt. That
-  includes a line printed as the solver exits, or later while the worker is suspended.
-- **Does it cover a helper that can't be killed, as under sudo?** Not at a stop. The solver's exit
-  code is only known once its helpers are gone or given up on, which can take 10 s, and a worker
-  that's told to stop has 6 s. This wasn't tried.
+None.
 
 ## Decisions
 - Claims with the same text are the same, and solvers and people are trusted.
@@ -16,6 +11,12 @@
 - A solver kept in the shared folder is refused, since anyone who can write there could replace it.
 - Rule 5 is promised only on a disk that reports no errors. The tests with failing disks stay.
 - A worker that's suspended during its turn at the journal may hold up the others until it resumes.
+- Rule 7 doesn't cover what a helper prints before its solver's exit has been seen. They share one
+  output, so nothing tells whose a line is, and a stray one fails the attempt. That includes a line
+  printed as the solver exits, or later while the worker is suspended.
+- Nor does it cover a helper that can't be killed, as under sudo, when the worker is stopped. The
+  solver's exit code is only known once its helpers are gone or given up on, which can take 10 s,
+  and a worker that's told to stop has 6 s. This wasn't tried.
 
 ## Rules that must always hold
 1. A claim is proved only when every step of one route is proved without relying on the claim
@@ -29,7 +30,7 @@
 6. Workers don't give up, or wait forever, while there's a claim to try that could finish the proof.
    This assumes that each solver has a worker, and one that wasn't started with `--no-wait`.
 7. A proof or a route from a solver that exited with 0 within its limit isn't lost because of
-   anything that it left running.
+   anything that it left running, apart from the two limits under Decisions.
 8. Stopping a worker never costs an attempt.
 9. A worker takes a claim only in its solver's turn, and a failure counts only against the solver
    that made it. The turn belongs to the first listed solver that has attempts left on the claim.

@@ -62,6 +62,14 @@ leaves running get a second to finish printing, and are then killed. Its proof o
 are kept even if the worker is stopped in that second, or a helper then prints something that's no
 part of an answer. A solver that's still running has no answer, whatever it has printed.
 
+That has two limits:
+- **A helper's stray line, printed just as its solver exits, fails the attempt.** They share one
+  output, so all that comes before the worker has seen the exit counts as the solver's own. That
+  includes anything printed while the worker is suspended. So send a helper's output elsewhere, as
+  in `server >&2 &`, unless it's part of the answer.
+- A helper that can't be killed, as under sudo, can cost the answer if the worker is stopped. Giving
+  up on that helper can take 10 seconds, and a worker that's told to stop has 6.
+
 To be stopped, a solver gets SIGTERM, and SIGKILL 2 seconds later, along with all that it started.
 It has a copy of the claim's lock as descriptor 3, which it should leave alone.
 
