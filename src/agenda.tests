@@ -11,6 +11,11 @@ test "the route with the least work left comes first" {
   expect order_in("T < A, T < B, A?") == "B A"
 }
 
+test "every solver's failures count as work, no matter whose turn it is" {
+  web = sketch("T < A, T < B, T < C, A?? by fast, A? by slow, B?? by fast", ["fast", "slow"])
+  expect names(web, ready_goals(web, Needs.of(web))) == "C B A"
+}
+
 test "a short route to a step of a long route isn't promising" {
   expect order_in("T < A B C, T < D E, A < F") == "D E B C F"
 }
@@ -63,7 +68,7 @@ test "there's a goal to try for as long as the theorem is open" (strokes: List<S
   needs = Needs.of(web)
   ready = ready_goals(web, needs)
   expect ready.is_empty() == (needs.verdict() is not :open)
-  expect ready.all(goal => needs.is_needed[goal] and web.goals[goal].failures.size < 2)
+  expect ready.all(goal => needs.is_needed[goal] and sketches.triable_goals(web).has(goal))
   expect Set.of(ready).size == ready.size
 
   // Nothing is left waiting, since the ready goals are enough to prove all that's needed.
@@ -149,4 +154,8 @@ test "the agenda agrees with a plain model" (strokes: List<Stroke>) { check_agen
 
 test "the agenda agrees with a plain model on larger webs" (seed: Int) {
   for size in [10, 20, 40] { check_agenda(grown(seed, size)) }
+}
+
+test "the agenda agrees with a plain model with several solvers" (seed: Int) {
+  for size in [5, 10, 20] { check_agenda(grown(seed, size, ["fast", "slow"])) }
 }

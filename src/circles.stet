@@ -35,9 +35,7 @@ pub fn find(web: Web, proofs: [Basis?], is_given: [Bool], is_dead: [Bool]) -> Li
 pub spec fn are_fair(web: Web, is_given: [Bool], is_dead: [Bool]) -> Bool {
   is_given.size == web.goals.size
     and is_dead.size == web.routes.size
-    and (every goal, given in is_given {
-      given or web.goals[goal].failures.size >= web.max_failures
-    })
+    and (every goal, given in is_given { given or web.is_out_of_attempts(goal) })
     and every id, dead in is_dead {
       not dead or any step in web.routes[id].steps { not has_plan(web, step) }
     }

@@ -32,9 +32,7 @@ pub spec fn assumes_nothing(bases: [Basis?]) -> Bool {
 // tried.
 pub spec fn is_plan(web: Web, bases: [Basis?]) -> Bool {
   is_sound(web, bases) and every goal, basis in bases {
-    if basis is some(found) and found.route is none {
-      web.goals[goal].failures.size < web.max_failures
-    }
+    if basis is some(found) and found.route is none { not web.is_out_of_attempts(goal) }
   }
 }
 
@@ -100,9 +98,7 @@ pub fn proofs(web: Web) -> List<Basis?> {
 pub fn possible_goals(web: Web) -> List<Bool> {
   claim result.size == web.goals.size
   claim every goal, possible in result { possible == has_plan(web, goal) }
-  claim every goal, possible in result {
-    possible or web.goals[goal].failures.size >= web.max_failures
-  }
+  claim every goal, possible in result { possible or web.is_out_of_attempts(goal) }
 
   claim every route in web.routes {
     result[route.goal] or any step in route.steps { not result[step] }

@@ -83,7 +83,7 @@ pub fn Needs.of(web: Web) -> Needs {
 
   // A goal is never written off while it has an attempt left, or a route that isn't dead.
   claim every goal, possible in result.is_possible {
-    possible or (result.proofs[goal] is none and web.goals[goal].failures.size >= web.max_failures)
+    possible or (result.proofs[goal] is none and web.is_out_of_attempts(goal))
   }
 
   claim every id, route in web.routes {

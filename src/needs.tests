@@ -1,4 +1,6 @@
-import ./sketches { Stroke, all_goals, consequences, drawn, follows, grown, names, sketch }
+import ./sketches {
+  Stroke, all_goals, consequences, drawn, follows, grown, names, sketch, triable_goals,
+}
 
 fn needed_in(text: Str) -> Text {
   web = sketch(text)
@@ -45,12 +47,18 @@ test verdict_of {
   "T < A, T??, A!"  => :proved
 }
 
+test "the theorem isn't blocked until every solver is out of attempts" {
+  text = "T < A, T?? by fast, T?? by slow, A?? by fast, A? by slow"
+  expect Needs.of(sketch(text, ["fast", "slow"])).verdict() == :open
+  expect Needs.of(sketch("{text}, A? by slow", ["fast", "slow"])).verdict() == :blocked
+}
+
 // This doesn't ask what a route or a circle is. It tries every way that the attempts that are left
 // could turn out.
 test "a goal is needed if proving it could ever make the difference" (strokes: List<Stroke>) {
   web = drawn(strokes)
   needs = Needs.of(web)
-  untried = all_goals(web).filter(goal => web.goals[goal].failures.size < 2)
+  untried = triable_goals(web)
   for choice in 0..1 << untried.size {
     successes = untried.filter(goal => ((choice >> (untried.find(goal) else 0)) & 1) == 1)
     if follows(web, theorem, successes) { continue }
@@ -67,7 +75,7 @@ test "a needed goal is unproved, and is a step of a route that could be finished
 ) {
   web = drawn(strokes)
   needs = Needs.of(web)
-  untried = all_goals(web).filter(goal => web.goals[goal].failures.size < 2)
+  untried = triable_goals(web)
   for goal in all_goals(web).filter(goal => needs.is_needed[goal]) {
     expect not follows(web, goal, [])
     expect goal == theorem or web.routes.any(route => {
@@ -92,7 +100,7 @@ test "a route is circular just when it can't do without what its goal is for" (
 ) {
   web = drawn(strokes)
   needs = Needs.of(web)
-  untried = all_goals(web).filter(goal => web.goals[goal].failures.size < 2)
+  untried = triable_goals(web)
   for id, route in web.routes {
     if not needs.is_needed[route.goal] { continue }
     above = all_goals(web).filter(goal => not has_way(web, needs, theorem, route.goal, [goal]))
@@ -115,7 +123,7 @@ fn reached(web: Web, proved: Set<Size>, avoided: Size?, is_chosen: fn(Size) -> B
 
 // The rules of NOTES.md, with no thought for speed.
 fn plain_outlooks(web: Web) -> List<Outlook> {
-  untried = all_goals(web).filter(goal => web.goals[goal].failures.size < 2)
+  untried = triable_goals(web)
   (proved, possible) = (consequences(web, []), consequences(web, untried))
   is_live = web.routes.map(route => route.steps.all(step => possible.has(step)))
   below = reached(web, proved, none, id => is_live[id])
@@ -136,15 +144,21 @@ fn plain_outlooks(web: Web) -> List<Outlook> {
   })
 }
 
+fn check_needs(web: Web) {
+  (needs, outlooks) = (Needs.of(web), plain_outlooks(web))
+  expect needs.outlooks == outlooks
+  expect (needs.verdict() is :blocked) == not consequences(web, triable_goals(web)).has(theorem)
+  if needs.verdict() is :blocked { return }
+  expect Set.of(needs.needed_goals())
+    == reached(web, consequences(web, []), none, id => outlooks[id] is :viable)
+}
+
 test "on larger webs, routes and needs agree with a plain model" (seed: Int) {
-  for variant in 0..5 {
-    web = grown(seed +% variant)
-    (needs, outlooks) = (Needs.of(web), plain_outlooks(web))
-    expect needs.outlooks == outlooks
-    if needs.verdict() is :blocked { continue }
-    expect Set.of(needs.needed_goals())
-      == reached(web, consequences(web, []), none, id => outlooks[id] is :viable)
-  }
+  for variant in 0..5 { check_needs(grown(seed +% variant)) }
+}
+
+test "with several solvers, routes and needs agree with a plain model" (seed: Int) {
+  for size in [5, 10, 40] { check_needs(grown(seed, size, ["fast", "slow"])) }
 }
 
 test "grown webs are often large and open, with every kind of route" {

@@ -1,4 +1,5 @@
-// All that's known about a theorem: its claims, the routes to them and the attempts that failed.
+// All that's known about a theorem: its claims, the routes to them, the solvers that may try them
+// and the attempts that failed.
 // `claim` is a word of the language, so the code calls the spec's claims *goals*.
 import json { Json }
 
@@ -9,7 +10,21 @@ pub fn is_statement(text: Str) -> Bool {
   not text.is_empty() and text == text.trim() and not text.chars.any(c => c.is_unsafe_to_print())
 }
 
+pub type SolverName = Text where is_solver_name(it)
+
+fn is_solver_name(text: Str) -> Bool {
+  text.get(0) is some('a'..='z' | 'A'..='Z')
+    and text.bytes.all(byte => byte is 'a'..='z' | 'A'..='Z' | '0'..='9' | '-')
+}
+
+// The one solver of a folder that was given no list.
+pub const default_solver = "default"
+
 pub type Attempts = Int where 1 <= it
+pub type AttemptsOrZero = Int where 0 <= it
+
+// How many of a solver's attempts may fail at each goal.
+pub data Allowance { solver: SolverName, attempts: AttemptsOrZero }
 
 // A proposal that some steps together prove a goal. With no steps, it's a direct proof.
 pub data Proposal { steps: List<Statement>, note: Text = "" }
@@ -17,7 +32,7 @@ pub data Proposal { steps: List<Statement>, note: Text = "" }
 // The only ways in which a web changes.
 pub type Event = proposed(Proposed) | failed(Failed) | retried
 pub data Proposed { goal: Statement, routes: List<Proposal> }
-pub data Failed { goal: Statement, reason: Text }
+pub data Failed { goal: Statement, reason: Text, solver: SolverName = default_solver }
 
 pub Event is Json {
   tag = :member("event")
@@ -25,12 +40,14 @@ pub Event is Json {
 }
 
 // Goals and routes are never removed, so they're known by their positions.
-pub data Goal { statement: Statement, routes: List<Size> = [], failures: List<Text> = [] }
+pub data Goal { statement: Statement, routes: List<Size> = [], failures: List<Failure> = [] }
+pub data Failure { solver: SolverName, reason: Text }
 pub data Route { goal: Size, steps: List<Size>, note: Text }
 pub const theorem = 0
 
 pub type Web {
-  pub readonly max_failures: Attempts,
+  // In the order of the solvers' turns.
+  pub readonly allowances: List<Allowance>,
   pub readonly goals: List<Goal>,
   pub readonly routes: List<Route> = [],
   ids: Map<Text, Size>,
@@ -63,22 +80,75 @@ pub UnknownGoal is Shown {
   fn text(self) -> LogLine { "there's no claim {@statement}" }
 }
 
-pub fn Web.new(statement: Statement, max_failures: Attempts) -> Web {
+pub data UnknownSolver { name: SolverName }
+
+pub UnknownSolver is Shown {
+  fn text(self) -> LogLine { "the folder has no solver named {@name}" }
+}
+
+pub fn Web.new(
+  statement: Statement,
+  attempts: Attempts,
+  solvers: [SolverName] = [default_solver],
+) -> Web {
   claim result.goals == [Goal { statement }] and result.routes.is_empty()
-  claim result.max_failures == max_failures
+  claim result.allowances == solvers.map(solver => Allowance { solver, attempts })
 
   var ids = Map<Text, Size>()
   ids[statement] = theorem
-  Web { max_failures, goals: [Goal { statement }], ids }
+  allowances = solvers.map(solver => Allowance { solver, attempts })
+  Web { allowances, goals: [Goal { statement }], ids }
 }
 
 pub fn Web.find(self, statement: Statement) -> Size {
   @ids.get(statement) else fail UnknownGoal { statement }
 }
 
-pub fn Web.has_attempts_left(self, goal: Size) -> Bool {
-  @goals[goal].failures.size < @max_failures
+pub spec fn is_listed(allowances: [Allowance], solver: Str) -> Bool {
+  any allowance in allowances { allowance.solver == solver }
 }
+
+pub fn Web.check_listed(self, name: SolverName) {
+  claim succeeds == is_listed(@allowances, name)
+
+  if not @allowances.any(allowance => allowance.solver == name) { fail UnknownSolver { name } }
+}
+
+pub fn Goal.failure_count(self, solver: Str) -> Size {
+  @failures.count(failure => failure.solver == solver)
+}
+
+spec fn is_used_up(allowance: Allowance, goal: Goal) -> Bool {
+  goal.failures.count(failure => failure.solver == allowance.solver) >= allowance.attempts
+}
+
+pub spec fn Web.is_out_of_attempts(self, goal: Size) -> Bool {
+  goal < @goals.size and every allowance in @allowances { is_used_up(allowance, @goals[goal]) }
+}
+
+// The solver has attempts left on the goal, and none that's listed before it has.
+pub spec fn Web.is_turn_of(self, solver: Str, goal: Size) -> Bool {
+  goal < @goals.size and any place, allowance in @allowances {
+    allowance.solver == solver
+      and not is_used_up(allowance, @goals[goal])
+      and every earlier in 0..place { is_used_up(@allowances[earlier], @goals[goal]) }
+  }
+}
+
+// Returns the solver whose turn it is, or none if the goal is out of attempts.
+pub fn Web.turn(self, goal: Size) -> Str? {
+  require goal < @goals.size
+  claim (result is none) == @is_out_of_attempts(goal)
+  claim if result is some(solver) { @is_turn_of(solver, goal) }
+
+  for allowance in @allowances {
+    if @goals[goal].failure_count(allowance.solver) < allowance.attempts { return allowance.solver }
+  }
+
+  none
+}
+
+pub fn Web.has_attempts_left(self, goal: Size) -> Bool { @turn(goal) is not none }
 
 // A route that assumes its own goal can never be of use, whatever else is proved.
 pub fn Proposal.assumes(self, statement: Str) -> Bool { @steps.any(step => step == statement) }
@@ -110,12 +180,13 @@ spec fn only_adds_goals(before: [Goal], after: [Goal]) -> Bool {
 pub fn Web.apply(edit self, event: Event) {
   claim succeeds == match event {
     :proposed(proposed) => any goal in old @goals { goal.statement == proposed.goal }
-    :failed(failed) => any goal in old @goals { goal.statement == failed.goal }
+    :failed(failed) => is_listed(old @allowances, failed.solver)
+      and any goal in old @goals { goal.statement == failed.goal }
     :retried => true
   }
 
   claim if fails { identical(self, old self) }
-  claim @max_failures == old @max_failures and (old @routes).is_prefix_of(@routes)
+  claim @allowances == old @allowances and (old @routes).is_prefix_of(@routes)
 
   // Each route that's added was proposed, and each that was proposed is there.
   claim every id in (old @routes).size..@routes.size {
@@ -131,14 +202,15 @@ pub fn Web.apply(edit self, event: Event) {
     }
   }
 
-  // A failure counts once, against its own goal alone, until a retry.
+  // A failure counts once, against its own goal and solver alone, until a retry.
   claim if event is :proposed(_) {
     only_adds_goals(old @goals, @goals)
   } else {
     @goals.size == (old @goals).size and every id, before in old @goals {
       @goals[id].statement == before.statement
         and @goals[id].failures == match event {
-          :failed(failed) if failed.goal == before.statement => before.failures + [failed.reason]
+          :failed(failed) if failed.goal == before.statement =>
+            before.failures + [Failure { solver: failed.solver, reason: failed.reason }]
           :retried => []
           else => before.failures
         }
@@ -164,7 +236,8 @@ pub fn Web.apply(edit self, event: Event) {
     }
     :failed(failed) => {
       goal = @find(failed.goal)
-      @goals[goal].failures.push(failed.reason)
+      @check_listed(failed.solver)
+      @goals[goal].failures.push(Failure { solver: failed.solver, reason: failed.reason })
     }
     :retried => for edit goal in @goals { goal.failures.clear() }
   }

@@ -8,6 +8,17 @@ test is_statement {
   "a\u{1b}[2J"     => false
 }
 
+test is_solver_name {
+  "a"      => true
+  "Big-2-" => true
+  ""       => false
+  "2big"   => false
+  "-a"     => false
+  "a_b"    => false
+  "a b"    => false
+  "café"   => false
+}
+
 test "routes share a step that has the same text" {
   web = sketch("T < A B, T < B C")
   expect web.goals.size == 4
@@ -36,4 +47,22 @@ test "an event about an unknown goal is refused" {
   var web = sketch("")
   expect web.apply(each(route("X", ["A"]), failure("X"))) fails UnknownGoal { statement: "X" }
   expect web.goals.size == 1
+}
+
+fn turn_after(text: Str) -> Text? { sketch(text, ["fast", "slow"]).turn(theorem) }
+
+test turn_after {
+  ""                                    => "fast"
+  "T? by fast"                          => "fast"
+  "T?? by fast"                         => "slow"
+  "T?? by slow"                         => "fast"
+  "T???? by fast, T? by slow"           => "slow"
+  "T < A, A?? by fast"                  => "fast"
+  "T? by slow, T?? by fast, T? by slow" => none
+}
+
+test "a failure by a solver that isn't listed is refused" {
+  var web = sketch("", ["fast"])
+  expect web.apply(failure("T")) fails UnknownSolver { name: "default" }
+  expect web.goals[theorem].failures.is_empty()
 }

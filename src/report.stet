@@ -75,9 +75,9 @@ fn blockers(web: Web, needs: Needs, busy: [Size]) -> Text {
 
     lines.add("{number}. [{state}] {web.goals[goal].statement}\n")
     failures = web.goals[goal].failures
-    if failures.last() is some(reason) {
+    if failures.last() is some(last) {
       count = failures.size.with_noun("attempt", "attempts")
-      lines.add("   {count} failed, the last because {printf.replace_control_chars(reason)}\n")
+      lines.add("   {count} failed, the last because {printf.replace_control_chars(last.reason)}\n")
     }
 
     for id in web.goals[goal].routes {

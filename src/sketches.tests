@@ -1,30 +1,35 @@
 // Short ways for tests to make a web.
 import random
-import ./proof_web { Event, Failed, Proposal, Proposed, Statement, Web }
+import ./proof_web { Event, Failed, Proposal, Proposed, SolverName, Statement, Web, default_solver }
 
 pub fn route(goal: Str, steps: [Str]) -> Event {
   proposal = Proposal { steps: steps.map(step => statement(step)) }
   :proposed(Proposed { goal: statement(goal), routes: [proposal] })
 }
 
-pub fn failure(goal: Str) -> Event {
-  :failed(Failed { goal: statement(goal), reason: "it gave up" })
+pub fn failure(goal: Str, solver: Str = default_solver) -> Event {
+  :failed(Failed { goal: statement(goal), reason: "it gave up", solver: solver_name(solver) })
 }
 
 pub fn statement(text: Str) -> Statement { Statement.of(text) else panic("not a statement") }
+pub fn solver_name(text: Str) -> SolverName { SolverName.of(text) else panic("not a name") }
 
-// Makes a web for the theorem T, in which a goal gets two attempts. Between the commas, "A < B C"
-// is a route to A, "A!" proves it, "A?" is one failed attempt at it and "A??" is two.
-pub fn sketch(text: Str) -> Web {
-  var web = Web.new("T", 2)
-  for item in text.split(',') {
+// Makes a web for the theorem T, in which each solver gets two attempts at a goal. Between the
+// commas, "A < B C" is a route to A, "A!" proves it, "A?" is one failed attempt at it and "A??" is
+// two. Any of those may end in the name of its solver, as "A? by fast" does.
+pub fn sketch(text: Str, solvers: [SolverName] = [default_solver]) -> Web {
+  var web = Web.new("T", 2, solvers)
+  for entry in text.split(',') {
+    (item, solver) = entry.cut_text(" by ")
     (goal, steps) = item.trim().cut_text(" < ")
     if steps is some(names) {
       web.apply(route(goal, names.words().list()))
     } else if goal.strip_suffix("!") is some(name) {
       web.apply(route(name, []))
     } else {
-      for _ in 0..goal.count("?") { web.apply(failure(goal.trim_chars("?"))) }
+      for _ in 0..goal.count("?") {
+        web.apply(failure(goal.trim_chars("?"), solver else default_solver))
+      }
     }
   }
 
@@ -66,8 +71,8 @@ fn known(web: Web, name: Name) -> Text { web.goals[Int(name) % web.goals.size].s
 
 // Makes a web of up to `max_goals` goals, with up to five steps to a route. Each seed has its own
 // mix of depth, loops and failures, and the theorem is seldom settled.
-pub fn grown(seed: Int, max_goals: Size = 40) -> Web {
-  var rng = random.new(seed), web = Web.new("0", 2)
+pub fn grown(seed: Int, max_goals: Size = 40, solvers: [SolverName] = [default_solver]) -> Web {
+  var rng = random.new(seed), web = Web.new("0", 2, solvers)
   (max_steps, spread) = (1 + rng.below(5), 2 + rng.below(max_goals))
   for _ in 0..max_goals / 2 + rng.below(2 * max_goals) {
     count = web.goals.size
@@ -83,8 +88,10 @@ pub fn grown(seed: Int, max_goals: Size = 40) -> Web {
 
   (failing, proving) = (rng.below(90), rng.below(10))
   for goal in copy web.goals {
-    for _ in 0..2 {
-      if rng.below(100) < failing { web.apply(failure(goal.statement)) }
+    for solver in solvers {
+      for _ in 0..2 {
+        if rng.below(100) < failing { web.apply(failure(goal.statement, solver)) }
+      }
     }
 
     if rng.below(100) < proving { web.apply(route(goal.statement, [])) }
@@ -119,3 +126,11 @@ pub fn follows(web: Web, goal: Size, assumed: [Size], above: [Size] = []) -> Boo
 }
 
 pub fn all_goals(web: Web) -> List<Size> { List<Size>.filled_by(web.goals.size, goal => goal) }
+
+// The goals on which some solver has attempts left.
+pub fn triable_goals(web: Web) -> List<Size> {
+  all_goals(web).filter(goal => {
+    failed_solvers = web.goals[goal].failures.map(each => each.solver)
+    web.allowances.any(each => failed_solvers.count(name => name == each.solver) < each.attempts)
+  })
+}
