@@ -19,6 +19,13 @@ pub fn ready_goals(web: Web, needs: Needs) -> List<Size> {
   })
 }
 
+// Returns those of the goals at which it's this solver's turn, in the same order.
+pub fn goals_for(web: Web, goals: [Size], solver: Str) -> List<Size> {
+  claim every goal in result { goals.has(goal) and web.is_turn_of(solver, goal) }
+
+  goals.filter(goal => web.turn(goal) == solver)
+}
+
 // Efforts are worked out from the bottom up, and the smallest first, as in Dijkstra's algorithm.
 type Survey {
   ready: List<Size> = [],

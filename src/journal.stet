@@ -1,12 +1,12 @@
-// The file in the shared folder that holds a web. Its first line gives the theorem, and each later
-// one is an event. A line is the CRC-32 of some JSON, a space, and that JSON. Processes take turns
-// by a lock on the file, and only add to it.
+// The file in the shared folder that holds a web. Its first line gives the theorem and the first
+// solvers, and each later one is an event. A line is the CRC-32 of some JSON, a space, and that
+// JSON. Processes take turns by a lock on the file, and only add to it.
 import crc
 import io
 import json { Json }
-import ./proof_web { Attempts, Event, Statement, Web }
+import ./proof_web { Attempts, Event, SolverName, Statement, Web, default_solver }
 
-data Header { theorem: Statement, attempts: Attempts }
+data Header { theorem: Statement, attempts: Attempts, solvers: List<SolverName> = [default_solver] }
 Header is Json { is_saved = true }
 
 pub type Problem = missing | exists | damaged(line: Int) | replaced
@@ -34,9 +34,14 @@ pub type Journal {
 
 fn path_in(folder: Path) -> Path { "{folder}/journal" }
 
-pub fn create(folder: Path, theorem: Statement, attempts: Attempts) {
+pub fn create(
+  folder: Path,
+  theorem: Statement,
+  attempts: Attempts,
+  solvers: [SolverName] = [default_solver],
+) {
   io.make_folders(folder)
-  header = framed(json.encode(Header { theorem, attempts }))
+  header = framed(json.encode(Header { theorem, attempts, solvers }))
   io.save_new(path_in(folder), header) catch io.Error { reason: :exists, .. } {
     fail Problem.exists
   }
@@ -54,7 +59,7 @@ pub fn open(folder: Path) -> Journal {
   payload = unframed(first) else fail Problem.damaged(1)
   header = json.decode_saved<Header>(payload) catch _ { fail Problem.damaged(1) }
   end = first.size + 1
-  web = Web.new(header.theorem, header.attempts)
+  web = Web.new(header.theorem, header.attempts, header.solvers)
   var journal = Journal { path, web, line_count: 1, end, checksum: crc.crc32(0, contents[..end]) }
   journal.replay(rest)
   journal

@@ -115,3 +115,13 @@ test "a journal can be read and synced on a read-only file system" {
   Disk.sync_yielding.answer_next(:failed(each(system.FsError.read_only, :unsupported)))
   expect sync("w") succeeds
 }
+
+test "in a journal from before there were lists of solvers, the default one owns the failures" {
+  io.make_folders("w")
+  failed = framed(`{"event":"failed","goal":"T","reason":"it gave up"}`)
+  io.save(
+    "w/journal",
+    framed(`{"theorem":"T","attempts":2}`) + failed + framed(`{"event":"retried"}`) + failed,
+  )
+  expect open("w").web == sketches.sketch("T? by default", ["default"])
+}

@@ -5,7 +5,7 @@ import sockets
 import ./journal
 import ./locks
 import ./needs { Needs, Verdict, is_verdict_on }
-import ./proof_web { Attempts, Proposal, Proposed, Statement, Web }
+import ./proof_web { Attempts, Proposal, Proposed, SolverName, Statement, Web, default_solver }
 import ./report
 import ./solver { Solver }
 import ./worker
@@ -20,7 +20,8 @@ type Command =
   | retry(folder: cli.File)   // forget all failed attempts
 
 data Init {
-  attempts: Attempts = 3,  // how many attempts at a claim may fail
+  attempts: Attempts = 3,  // how many of each solver's attempts at a claim may fail
+  solvers: cli.AnyText?,   // the solvers' names, in the order of their turns
 }
 
 data Route {
@@ -30,17 +31,18 @@ data Route {
 data Work {
   solver: cli.Setting,  // the program to run, with these ARGUMENTS
   timeout: TimeLimit?,  // how long one attempt may take
+  name: cli.AnyText?,   // which of the folder's solvers this is
 }
 
 type TimeLimit = Duration where it > 0s, "has to be above 0s"
 type Steps = List<Statement> where it.size > 0
 
 Command is cli.Cli
-Init is cli.Cli { attempts as "--attempts N" }
+Init is cli.Cli { attempts as "--attempts N", solvers as "--solvers NAME,NAME" }
 Route is cli.Cli { note as "--note TEXT" }
 
 Work is cli.Cli {
-  solver as "--solver PROGRAM", timeout as "--timeout DURATION"
+  solver as "--solver PROGRAM", timeout as "--timeout DURATION", name as "--as NAME"
 }
 
 const trouble = 2
@@ -55,6 +57,30 @@ spec fn is_exit_code_for(web: Web, code: u8) -> Bool {
   (code == 0 and is_verdict_on(web, :proved))
     or (code == 1 and is_verdict_on(web, :blocked))
     or (code == 3 and is_verdict_on(web, :open))
+}
+
+// These aren't left to cli, whose messages never show the value that was wrong.
+type BadName = malformed(Text) | repeated(Text)
+
+BadName is Shown {
+  fn text(self) -> LogLine {
+    match self {
+      :malformed(name) =>
+        "the name {name} has to be an ASCII letter and then any ASCII letters, digits and hyphens"
+      :repeated(name) => "the solver {name} is listed twice"
+    }
+  }
+}
+
+fn parse_name(text: Str) -> SolverName { SolverName.of(text) else fail BadName.malformed(text) }
+
+fn parse_names(text: Str) -> List<SolverName> {
+  var names = Set<SolverName>()
+  for name in text.split(',') {
+    if not names.add(parse_name(name)) { fail BadName.repeated(name) }
+  }
+
+  names.keys()
 }
 
 fn add_route(folder: Path, goal: Statement, proposal: Proposal) -> u8 {
@@ -102,13 +128,17 @@ fn print_report(folder: Path, web: Web) -> u8 {
 
 fn run(command: Command) -> u8 {
   match command {
-    :init(folder, theorem, options) => journal.create(folder.path(), theorem, options.attempts)
+    :init(folder, theorem, options) => {
+      solvers = parse_names(options.solvers?.text() else default_solver)
+      journal.create(folder.path(), theorem, options.attempts, solvers)
+    }
     :route(folder, goal, steps, options) => {
       return add_route(folder.path(), goal, Proposal { steps, note: options.note })
     }
     :work(folder, arguments, options) => {
+      name = parse_name(options.name?.text() else default_solver)
       time_limit = options.timeout else forever
-      return work(folder.path(), Solver { program: options.solver, arguments, time_limit })
+      return work(folder.path(), Solver { name, program: options.solver, arguments, time_limit })
     }
     :report(folder) => return print_report(folder.path(), journal.open(folder.path()).web)
     :retry(folder) => {

@@ -1,6 +1,7 @@
 // These tests run the real main on a simulated machine.
 import server/scenarios {
-  CommandResult, check_all_or_nothing, check_concurrent, main_host, power_loss, run_command,
+  CommandResult, check_all_or_nothing, check_concurrent, main_host, power_loss, read_file,
+  run_command,
 }
 
 with scenarios
@@ -48,6 +49,30 @@ test "mistakes are refused, and change nothing" {
     }
 
     expect run_command("report w") == before
+  })
+}
+
+fn bad_name(shown: Str) -> CommandResult {
+  refusal(
+    "the name {shown} has to be an ASCII letter and then any ASCII letters, digits and hyphens"
+  )
+}
+
+test "a bad, repeated or unlisted solver is refused by name, and changes nothing" {
+  (command, expected) = each(
+    ("init x T --solvers fast,2slow", bad_name("2slow")),
+    ("init x T --solvers fast,", bad_name(`""`)),
+    ("init x T --solvers ''", bad_name(`""`)),
+    ("init x T --solvers -fast", bad_name("-fast")),
+    ("init x T --solvers a,b,a", refusal("the solver a is listed twice")),
+    ("work w --as café --solver solver", bad_name(`"café"`)),
+    ("work w --as Default --solver solver", refusal("the folder has no solver named Default")),
+  )
+  with_theorem(() => {
+    before = read_file("w/journal")
+    expect run_command(command) == expected
+    expect read_file("w/journal") == before
+    main_host().run_function(() => { expect not io.exists("x") and not io.exists("w/locks") })
   })
 }
 

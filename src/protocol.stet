@@ -2,9 +2,9 @@
 import ./proof_web { Proposal, Statement, Web }
 
 // Gives the goal, and the routes that it already has, so that the solver can look for others.
-pub fn question(web: Web, goal: Size) -> Text {
+pub fn question(web: Web, goal: Size, solver: Str) -> Text {
   asked = web.goals[goal]
-  var lines = "claim {asked.statement}\nattempt {asked.failures.size + 1}\n"
+  var lines = "claim {asked.statement}\nattempt {asked.failure_count(solver) + 1}\n"
   for id in asked.routes {
     lines.add("route\n")
     for step in web.routes[id].steps { lines.add("step {web.goals[step].statement}\n") }

@@ -9,8 +9,14 @@ fn read(output: [u8], chunk_size: Int = 100) -> Answer {
 const two_routes = "route by cases\r\n  step  n is odd \n  step n ≥ 2\nend\n\nroute\nstep X\nend"
 
 test "a question has the claim, the attempt and the known routes" {
-  expect question(sketch("T < A B, T < C, T?"), 0)
+  expect question(sketch("T < A B, T < C, T?"), 0, "default")
     == "claim T\nattempt 2\nroute\nstep A\nstep B\nend\nroute\nstep C\nend\n"
+}
+
+test "the attempt counts only the solver's own failures" {
+  web = sketch("T?? by fast, T? by slow", ["fast", "slow", "best"])
+  (solver, attempt) = each(("fast", 3), ("slow", 2), ("best", 1))
+  expect question(web, 0, solver) == "claim T\nattempt {attempt}\n"
 }
 
 test "each kind of answer is read, however it's split up" {

@@ -5,9 +5,15 @@ import net
 import tasks
 import unix { Machine, ProcessControl }
 import ./locks { Lock }
+import ./proof_web { SolverName }
 import ./protocol { Answer, Reader, Sequel }
 
-pub data Solver { program: cli.Setting, arguments: List<Text>, time_limit: Duration }
+pub data Solver {
+  name: SolverName,
+  program: cli.Setting,
+  arguments: List<Text>,
+  time_limit: Duration,
+}
 
 // `:interrupted` means that the task was canceled, which says nothing about the goal.
 pub type Outcome =

@@ -1,4 +1,4 @@
-// Takes one goal after another, until the theorem is proved or blocked.
+// Takes one goal after another in its solver's turn, until the theorem is proved or blocked.
 import io
 import system
 import tasks
@@ -8,7 +8,7 @@ import ./derivation { goal_could_help }
 import ./journal { Journal }
 import ./locks { Lock }
 import ./needs { Needs, is_verdict_on }
-import ./proof_web { Event, Failed, Proposal, Proposed }
+import ./proof_web { Event, Failed, Proposal, Proposed, SolverName }
 import ./protocol
 import ./solver { Outcome, Solver }
 
@@ -35,15 +35,20 @@ pub CannotLog is Shown {
 
 type Worker {
   folder: Path,
+  name: SolverName,
   journal: Journal,
-  // These two are up to date with the first `planned_lines` lines of the journal.
+  // These three are up to date with the first `planned_lines` lines of the journal.
   needs: Needs,
   ready: List<Size>,
+  // The ready goals at which it's this solver's turn.
+  own: List<Size>,
   planned_lines: Int,
 }
 
 spec fn Worker.is_up_to_date(self) -> Bool {
-  @planned_lines == @journal.line_count and @needs.are_right_for(@journal.web)
+  @planned_lines == @journal.line_count
+    and @needs.are_right_for(@journal.web)
+    and every goal in @own { @ready.has(goal) and @journal.web.is_turn_of(@name, goal) }
 }
 
 // Its plan is never out of date without the line count showing it.
@@ -57,7 +62,7 @@ pub fn run(folder: Path, solver: Solver) -> proof_web.Web {
     not is_verdict_on(result, :open) or is_stopping returned true
   }
 
-  var worker = Worker.new(folder)
+  var worker = Worker.new(folder, solver.name)
   while worker.needs.verdict() is :open and not is_stopping() {
     if worker.take_goal() is some(lock) { worker.attempt(solver, lock) } else { _ = pause() }
 
@@ -75,13 +80,15 @@ fn pause() -> Bool { tasks.sleep(poll_interval) is :woke }
 
 fn outlives_solver() -> Bool { tasks.sleep(shutdown_time) is :woke }
 
-fn Worker.new(folder: Path) -> Worker {
+fn Worker.new(folder: Path, name: SolverName) -> Worker {
   claim if succeeds { result.is_up_to_date() }
 
   opened = journal.open(folder)
+  opened.web.check_listed(name)
   needs = Needs.of(opened.web)
   ready = agenda.ready_goals(opened.web, needs)
-  Worker { folder, planned_lines: opened.line_count, journal: opened, needs, ready }
+  own = agenda.goals_for(opened.web, ready, name)
+  Worker { folder, name, planned_lines: opened.line_count, journal: opened, needs, ready, own }
 }
 
 fn Worker.catch_up(edit self) {
@@ -93,23 +100,26 @@ fn Worker.catch_up(edit self) {
   if @planned_lines == @journal.line_count { return }
   @needs = Needs.of(@journal.web)
   @ready = agenda.ready_goals(@journal.web, @needs)
+  @own = agenda.goals_for(@journal.web, @ready, @name)
   @planned_lines = @journal.line_count
 }
 
-// Locks the most promising goal that's free, if there is one.
+// Locks the most promising goal that's free and in this solver's turn, if there is one.
 fn Worker.take_goal(edit self) -> Lock? {
   proved require @is_up_to_date()
   claim if succeeds { @is_up_to_date() }
   claim if succeeds and result is some(lock) {
-    @ready.has(lock.goal) and after locks.lock_first(_, _) returned _ { Journal.refresh returned _ }
+    @ready.has(lock.goal)
+      and @journal.web.is_turn_of(@name, lock.goal)
+      and after locks.lock_first(_, _) returned _ { Journal.refresh returned _ }
   }
 
   loop {
-    lock = try locks.lock_first(@folder, @ready)
+    lock = try locks.lock_first(@folder, @own)
 
     // Its last holder may have only just finished with it.
     @catch_up()
-    if @ready.has(lock.goal) { return lock }
+    if @own.has(lock.goal) { return lock }
   }
 }
 
@@ -130,7 +140,7 @@ fn Worker.attempt(edit self, solver: Solver, lock: Lock) {
   claim before Worker.conclude(_, concluded, _) { concluded == lock.goal }
 
   @say("trying", lock.goal)
-  question = protocol.question(@journal.web, lock.goal)
+  question = protocol.question(@journal.web, lock.goal, @name)
 
   // Whichever of the two ends first cancels the other.
   var outcome = Outcome.interrupted
@@ -212,7 +222,9 @@ fn Worker.record_routes(edit self, goal: Size, routes: [Proposal]) {
 
 fn Worker.count_failure(edit self, goal: Size, reason: Str) {
   claim before Journal.record(_, event) {
-    event is :failed(failed) and failed.goal == (old @journal.web.goals)[goal].statement
+    event is :failed(failed)
+      and failed.goal == (old @journal.web.goals)[goal].statement
+      and failed.solver == old @name
   }
 
   if not outlives_solver() {
@@ -225,7 +237,7 @@ fn Worker.count_failure(edit self, goal: Size, reason: Str) {
   line = @log_line("failed, because {reason}", goal).unquoted()
   if Stderr.write("{line}\n") is :failed(e) { fail CannotLog { reason: e } }
 
-  failed = Failed { goal: @journal.web.goals[goal].statement, reason }
+  failed = Failed { goal: @journal.web.goals[goal].statement, reason, solver: @name }
   tasks.uncanceled(forever, () => @journal.record(:failed(failed)))
 }
 

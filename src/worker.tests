@@ -43,13 +43,15 @@ fn scripted_solver() -> u8 {
   0
 }
 
-fn with_theorem(scene: fn()) {
+fn with_theorem(scene: fn()) { with_folder("--attempts 2", scene) }
+
+fn with_folder(options: Str, scene: fn()) {
   scenarios.run(
     main.main,
     autostart: false,
     other_programs: _ => scripted_solver() catch _ { 1 },
     () => {
-      expect run_command("init w T --attempts 2") == CommandResult {}
+      expect run_command("init w T {options}") == CommandResult {}
       scene()
     },
   )
@@ -436,5 +438,33 @@ test "after a retry, another solver can finish a blocked proof" {
     expect work("B,0,proved").exit_code == 1
     expect run_command("retry w") == CommandResult {}
     expect work("B,0,proved").exit_code == 0 and asked() == "T A B B T T B"
+  })
+}
+
+const fast_and_slow = "--solvers fast,slow --attempts 2"
+
+test "a quick solver that gives up doesn't block a slow one, whichever starts first" {
+  (fast, slow) = ("--as fast", "--as slow T,9,proved")
+  rule_sets = each([fast, slow], [slow, fast])
+  with_folder(fast_and_slow, () => {
+    workers = start_in_turn(rule_sets)
+    expect workers.all(worker => worker.wait_for_exit(15s) == 0) and asked() == "T T T"
+  })
+}
+
+test "new steps begin with the first solver, whoever proposed them" {
+  with_folder(fast_and_slow, () => {
+    workers = start_in_turn(["--as slow 'T,0,route A B' B,0,proved", "--as fast A,0,proved"])
+    expect workers.all(worker => worker.wait_for_exit(5s) == 0) and asked() == "T T T A B B B"
+    expect not workers[0].stderr().contains("A:")
+  })
+}
+
+test "a worker that has locked a goal leaves it if the turn has just passed" {
+  with_folder("--solvers fast,slow --attempts 1", () => {
+    simulate(only: [], () => {
+      workers = ["--as fast", "--as fast", "--as slow T,0,proved"].map(rules => start_worker(rules))
+      expect workers.all(worker => worker.wait_for_exit(60s) == 0) and asked() == "T T"
+    })
   })
 }
