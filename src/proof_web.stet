@@ -31,8 +31,10 @@ pub data Proposal { steps: List<Statement>, note: Text = "" }
 
 // The only ways in which a web changes.
 pub type Event = proposed(Proposed) | failed(Failed) | retried
-pub data Proposed { goal: Statement, routes: List<Proposal> }
 pub data Failed { goal: Statement, reason: Text, solver: SolverName = default_solver }
+
+// Routes that were given by hand have no solver.
+pub data Proposed { goal: Statement, routes: List<Proposal>, solver: SolverName? = none }
 
 pub Event is Json {
   tag = :member("event")
@@ -42,7 +44,7 @@ pub Event is Json {
 // Goals and routes are never removed, so they're known by their positions.
 pub data Goal { statement: Statement, routes: List<Size> = [], failures: List<Failure> = [] }
 pub data Failure { solver: SolverName, reason: Text }
-pub data Route { goal: Size, steps: List<Size>, note: Text }
+pub data Route { goal: Size, steps: List<Size>, note: Text, solver: SolverName? }
 pub const theorem = 0
 
 pub type Web {
@@ -202,6 +204,11 @@ pub fn Web.apply(edit self, event: Event) {
     }
   }
 
+  // A route stays with whoever gave it first.
+  claim every id in (old @routes).size..@routes.size {
+    event is :proposed(proposed) and @routes[id].solver == proposed.solver
+  }
+
   // A failure counts once, against its own goal and solver alone, until a retry.
   claim if event is :proposed(_) {
     only_adds_goals(old @goals, @goals)
@@ -231,7 +238,7 @@ pub fn Web.apply(edit self, event: Event) {
             or any route in @routes { is_as_proposed(@goals, route, proposed.goal, done) }
         }
 
-        if not proposal.assumes(proposed.goal) { @add_route(goal, proposal) }
+        if not proposal.assumes(proposed.goal) { @add_route(goal, proposal, proposed.solver) }
       }
     }
     :failed(failed) => {
@@ -244,11 +251,12 @@ pub fn Web.apply(edit self, event: Event) {
 }
 
 // Does nothing if the goal already has a route with the same steps, in any order.
-fn Web.add_route(edit self, goal: Size, proposal: Proposal) {
+fn Web.add_route(edit self, goal: Size, proposal: Proposal, solver: SolverName?) {
   require goal < @goals.size
   claim (old @routes).is_prefix_of(@routes) and only_adds_goals(old @goals, @goals)
   claim every id in (old @routes).size..@routes.size {
     is_as_proposed(@goals, @routes[id], @goals[goal].statement, proposal)
+      and @routes[id].solver == solver
   }
 
   claim any route in @routes {
@@ -268,7 +276,7 @@ fn Web.add_route(edit self, goal: Size, proposal: Proposal) {
     steps.add(@find_or_add(statement))
   }
 
-  route = Route { goal, steps: steps.keys(), note: proposal.note }
+  route = Route { goal, steps: steps.keys(), note: proposal.note, solver }
   sorted_steps = route.steps.sorted()
   prove has_same_steps(route.steps, sorted_steps)
   prove is_as_proposed(@goals, route, @goals[goal].statement, proposal)

@@ -4,7 +4,7 @@ import graph { Graph }
 import printf
 import ./agenda
 import ./needs { Needs, Verdict }
-import ./proof_web { Route, Web, theorem }
+import ./proof_web { Route, Web, default_solver, theorem }
 
 pub spec fn heading(verdict: Verdict) -> [u8] {
   match verdict {
@@ -43,7 +43,7 @@ fn outline(web: Web, needs: Needs) -> Text {
       "From {cite(web, numbers, route.steps)}"
     }
 
-    lines.add("{number}. {web.goals[goal].statement}\n   {method}{remark(route)}\n")
+    lines.add("{number}. {web.goals[goal].statement}\n   {method}{credit(route)}{remark(route)}\n")
   }
 
   lines
@@ -68,18 +68,14 @@ fn blockers(web: Web, needs: Needs, busy: [Size]) -> Text {
     } else if busy.has(goal) {
       "running"
     } else if ready.has(goal) {
-      "ready"
+      solver = web.turn(goal) else panic("a goal that's ready has attempts left")
+      if shows_names(web) { "ready for {solver}" } else { "ready" }
     } else {
       "waiting"
     }
 
     lines.add("{number}. [{state}] {web.goals[goal].statement}\n")
-    failures = web.goals[goal].failures
-    if failures.last() is some(last) {
-      count = failures.size.with_noun("attempt", "attempts")
-      lines.add("   {count} failed, the last because {printf.replace_control_chars(last.reason)}\n")
-    }
-
+    lines.add(failure_lines(web, goal))
     for id in web.goals[goal].routes {
       steps = obstacles(web, needs, id)
       trouble = match needs.outlooks[id] {
@@ -91,6 +87,25 @@ fn blockers(web: Web, needs: Needs, busy: [Size]) -> Text {
 
       lines.add("   A route {trouble} {cite(web, numbers, steps)}{remark(web.routes[id])}\n")
     }
+  }
+
+  lines
+}
+
+fn shows_names(web: Web) -> Bool {
+  web.allowances.any(allowance => allowance.solver != default_solver)
+}
+
+fn failure_lines(web: Web, goal: Size) -> Text {
+  failed = web.goals[goal]
+  var lines = ""
+  for allowance in web.allowances {
+    solver = allowance.solver
+    last = failed.failures.last_where(failure => failure.solver == solver) else continue
+    label = if shows_names(web) { "{solver}: " } else { "" }
+    count = failed.failure_count(solver).with_noun("attempt", "attempts")
+    reason = printf.replace_control_chars(last.reason)
+    lines.add("   {label}{count} failed, the last because {reason}\n")
   }
 
   lines
@@ -123,6 +138,10 @@ fn cite(web: Web, numbers: Map<Size, Int>, goals: [Size]) -> Text {
       if numbers.get(goal) is some(number) { "{number}" } else { "\"{web.goals[goal].statement}\"" }
     })
     .join(", ")
+}
+
+fn credit(route: Route) -> Text {
+  if route.solver is some(solver) and solver != default_solver { ", by {solver}" } else { "" }
 }
 
 fn remark(route: Route) -> Text {

@@ -1,4 +1,4 @@
-import ./proof_web { Proposal, Proposed }
+import ./proof_web { Failed, Proposal, Proposed }
 import ./sketches { Stroke, drawn, sketch }
 
 fn report_on(web: Web, busy: [Str] = []) -> Text {
@@ -57,6 +57,56 @@ test "an open theorem lists what each goal is waiting for" {
     4. [waiting] T
        A route needs 1, 2
        A route is blocked by 3
+
+    """
+}
+
+test "with named solvers, a report says whose turn it is, and has each one's failures in order" {
+  var web = sketch(
+    "T < A B C by slow, T? by slow, T? by default, B?? by fast, B? by default, C?? by fast",
+    ["fast", "default", "slow"],
+  )
+  web.apply(:failed(Failed { goal: "T", reason: "a\u{1b}b", solver: "slow" }))
+  web.apply(sketches.failure("T", "fast"))
+  expect report_on(web, busy: ["C"]) == """
+    Open: T
+
+    1. [ready for fast] A
+    2. [ready for default] B
+       fast: 2 attempts failed, the last because it gave up
+       default: 1 attempt failed, the last because it gave up
+    3. [running] C
+       fast: 2 attempts failed, the last because it gave up
+    4. [waiting] T
+       fast: 1 attempt failed, the last because it gave up
+       default: 1 attempt failed, the last because it gave up
+       slow: 2 attempts failed, the last because a\u{fffd}b
+       A route needs 1, 2, 3
+
+    """
+}
+
+test "a folder's only solver is named, unless it's the default one" {
+  expect report_on(sketch("T? by solo", ["solo"]))
+    == "Open: T\n\n1. [ready for solo] T\n   solo: 1 attempt failed, the last because it gave up\n"
+}
+
+test "an outline credits whoever first gave each proof or route, but not a person or the default" {
+  web = sketch(
+    "T < A B by slow, T < B A by fast, A < C, A < C by fast, B! by default, C! by fast, C! by slow",
+    ["fast", "default", "slow"],
+  )
+  expect report_on(web) == """
+    Proved: T
+
+    1. C
+       Directly, by fast
+    2. A
+       From 1
+    3. B
+       Directly
+    4. T
+       From 2, 3, by slow
 
     """
 }

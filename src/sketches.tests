@@ -2,9 +2,13 @@
 import random
 import ./proof_web { Event, Failed, Proposal, Proposed, SolverName, Statement, Web, default_solver }
 
-pub fn route(goal: Str, steps: [Str]) -> Event {
+pub fn route(goal: Str, steps: [Str], solver: Str? = none) -> Event {
   proposal = Proposal { steps: steps.map(step => statement(step)) }
-  :proposed(Proposed { goal: statement(goal), routes: [proposal] })
+  :proposed(Proposed {
+    goal: statement(goal),
+    routes: [proposal],
+    solver: solver.map(name => solver_name(name)),
+  })
 }
 
 pub fn failure(goal: Str, solver: Str = default_solver) -> Event {
@@ -23,9 +27,9 @@ pub fn sketch(text: Str, solvers: [SolverName] = [default_solver]) -> Web {
     (item, solver) = entry.cut_text(" by ")
     (goal, steps) = item.trim().cut_text(" < ")
     if steps is some(names) {
-      web.apply(route(goal, names.words().list()))
+      web.apply(route(goal, names.words().list(), solver))
     } else if goal.strip_suffix("!") is some(name) {
-      web.apply(route(name, []))
+      web.apply(route(name, [], solver))
     } else {
       for _ in 0..goal.count("?") {
         web.apply(failure(goal.trim_chars("?"), solver else default_solver))

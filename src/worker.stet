@@ -185,6 +185,7 @@ fn Worker.conclude(edit self, goal: Size, outcome: Outcome) -> Text? {
   claim before Journal.record(_, event) {
     event is :proposed(proposed)
       and proposed.goal == (old @journal.web.goals)[goal].statement
+      and proposed.solver == old @name
       and match outcome {
         :answered(:proved(note)) => proposed.routes == [Proposal { steps: [], note }]
         :answered(:routes(routes)) => proposed.routes == routes
@@ -217,7 +218,8 @@ fn Worker.conclude(edit self, goal: Size, outcome: Outcome) -> Text? {
 }
 
 fn Worker.record_routes(edit self, goal: Size, routes: [Proposal]) {
-  @journal.record(:proposed(Proposed { goal: @journal.web.goals[goal].statement, routes }))
+  proposed = Proposed { goal: @journal.web.goals[goal].statement, routes, solver: @name }
+  @journal.record(:proposed(proposed))
 }
 
 fn Worker.count_failure(edit self, goal: Size, reason: Str) {

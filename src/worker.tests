@@ -456,7 +456,9 @@ test "new steps begin with the first solver, whoever proposed them" {
   with_folder(fast_and_slow, () => {
     workers = start_in_turn(["--as slow 'T,0,route A B' B,0,proved", "--as fast A,0,proved"])
     expect workers.all(worker => worker.wait_for_exit(5s) == 0) and asked() == "T T T A B B B"
-    expect not workers[0].stderr().contains("A:")
+    expect report()
+      == "Proved: T\n\n1. A\n   Directly, by fast\n2. B\n   Directly, by slow\n"
+        + "3. T\n   From 1, 2, by slow\n"
   })
 }
 
