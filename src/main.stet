@@ -5,7 +5,10 @@ import sockets
 import ./journal
 import ./locks
 import ./needs { Needs, Verdict, is_verdict_on }
-import ./proof_web { Attempts, Proposal, Proposed, SolverName, Statement, Web, default_solver }
+import ./proof_web {
+  Allowance, Attempts, AttemptsOrZero, Proposal, Proposed, SolverName, Statement, Web,
+  default_solver,
+}
 import ./report
 import ./solver { Solver }
 import ./worker
@@ -13,6 +16,8 @@ import ./worker
 // Lets independent solvers work on the pieces of a proof in a shared folder.
 type Command =
   | init(folder: cli.File, theorem: Statement, Init)  // start a folder for a theorem
+  // add a solver, or change its allowance
+  | enlist(folder: cli.File, name: cli.AnyText, Enlist)
   | route(folder: cli.File, statement: Statement, steps: Steps, Route)  // add a route to a claim
   // run a solver on open claims
   | work(folder: cli.File, arguments: List<Text>, Work)
@@ -22,6 +27,10 @@ type Command =
 data Init {
   attempts: Attempts = 3,  // how many of each solver's attempts at a claim may fail
   solvers: cli.AnyText?,   // the solvers' names, in the order of their turns
+}
+
+data Enlist {
+  attempts: AttemptsOrZero?,  // how many of its attempts at a claim may fail, if not as for init
 }
 
 data Route {
@@ -39,6 +48,7 @@ type Steps = List<Statement> where it.size > 0
 
 Command is cli.Cli
 Init is cli.Cli { attempts as "--attempts N", solvers as "--solvers NAME,NAME" }
+Enlist is cli.Cli { attempts as "--attempts N" }
 Route is cli.Cli { note as "--note TEXT" }
 
 Work is cli.Cli {
@@ -81,6 +91,12 @@ fn parse_names(text: Str) -> List<SolverName> {
   }
 
   names.keys()
+}
+
+fn enlist(folder: Path, name: SolverName, attempts: AttemptsOrZero?) {
+  var shared_web = journal.open(folder)
+  allowance = Allowance { solver: name, attempts: attempts else shared_web.web.usual_attempts }
+  shared_web.record(:enlisted(allowance))
 }
 
 fn add_route(folder: Path, goal: Statement, proposal: Proposal) -> u8 {
@@ -132,6 +148,8 @@ fn run(command: Command) -> u8 {
       solvers = parse_names(options.solvers?.text() else default_solver)
       journal.create(folder.path(), theorem, options.attempts, solvers)
     }
+    :enlist(folder, name, options) =>
+      enlist(folder.path(), parse_name(name.text()), options.attempts)
     :route(folder, goal, steps, options) => {
       return add_route(folder.path(), goal, Proposal { steps, note: options.note })
     }

@@ -44,11 +44,31 @@ test "mistakes are refused, and change nothing" {
     expect run_command("route w X A") == refusal("there's no claim X")
     expect run_command("route w T A T")
       == refusal("the route is circular, since its claim is one of its steps")
-    for arguments in ["route w T", "route w T ''", "init x ' T'", "init x T --attempts 0"] {
+    for arguments in [
+      "route w T",
+      "route w T ''",
+      "init x ' T'",
+      "init x T --attempts 0",
+      "enlist w a --attempts -1",
+    ] {
       expect run_command(arguments).exit_code == 2
     }
 
     expect run_command("report w") == before
+  })
+}
+
+test "setting the last solver aside blocks the theorem, until one is given attempts" {
+  with_theorem(() => {
+    for (options, exit_code, stdout) in [
+      ("default --attempts 0", 1, "Blocked: T\n\n1. [stuck] T\n"),
+      ("default", 3, "Open: T\n\n1. [ready] T\n"),
+      ("slow", 3, "Open: T\n\n1. [ready for default] T\n"),
+      ("default --attempts 0", 3, "Open: T\n\n1. [ready for slow] T\n"),
+    ] {
+      expect run_command("enlist w {options}") == CommandResult {}
+      expect run_command("report w") == CommandResult { exit_code, stdout }
+    }
   })
 }
 
@@ -65,6 +85,8 @@ test "a bad, repeated or unlisted solver is refused by name, and changes nothing
     ("init x T --solvers ''", bad_name(`""`)),
     ("init x T --solvers -fast", bad_name("-fast")),
     ("init x T --solvers a,b,a", refusal("the solver a is listed twice")),
+    ("enlist w a,b", bad_name(`"a,b"`)),
+    ("enlist w -big", bad_name("-big")),
     ("work w --as café --solver solver", bad_name(`"café"`)),
     ("work w --as Default --solver solver", refusal("the folder has no solver named Default")),
   )
@@ -80,6 +102,8 @@ table Concurrent | arguments: Str {
   init           | "init x U"
   route          | "route w T A B"
   deeper         | "route w A C"
+  enlist         | "enlist w slow"
+  set_aside      | "enlist w default --attempts 0"
   report         | "report w"
 }
 
@@ -93,7 +117,7 @@ test "two commands at once act as if one ran after the other" (
 }
 
 test "whatever fails, a change is made whole or not at all" {
-  command = each("route w T A B", "init x U")
+  command = each("route w T A B", "init x U", "init x U --solvers a,b", "enlist w slow")
   with_theorem(() => check_all_or_nothing(command, reads: ["report w", "report x"]))
 }
 

@@ -30,7 +30,7 @@ pub data Allowance { solver: SolverName, attempts: AttemptsOrZero }
 pub data Proposal { steps: List<Statement>, note: Text = "" }
 
 // The only ways in which a web changes.
-pub type Event = proposed(Proposed) | failed(Failed) | retried
+pub type Event = proposed(Proposed) | failed(Failed) | retried | enlisted(Allowance)
 pub data Failed { goal: Statement, reason: Text, solver: SolverName = default_solver }
 
 // Routes that were given by hand have no solver.
@@ -48,6 +48,8 @@ pub data Route { goal: Size, steps: List<Size>, note: Text, solver: SolverName? 
 pub const theorem = 0
 
 pub type Web {
+  // What a solver is allowed unless `enlist` says otherwise.
+  pub readonly usual_attempts: Attempts,
   // In the order of the solvers' turns.
   pub readonly allowances: List<Allowance>,
   pub readonly goals: List<Goal>,
@@ -94,12 +96,13 @@ pub fn Web.new(
   solvers: [SolverName] = [default_solver],
 ) -> Web {
   claim result.goals == [Goal { statement }] and result.routes.is_empty()
+  claim result.usual_attempts == attempts
   claim result.allowances == solvers.map(solver => Allowance { solver, attempts })
 
   var ids = Map<Text, Size>()
   ids[statement] = theorem
   allowances = solvers.map(solver => Allowance { solver, attempts })
-  Web { allowances, goals: [Goal { statement }], ids }
+  Web { usual_attempts: attempts, allowances, goals: [Goal { statement }], ids }
 }
 
 pub fn Web.find(self, statement: Statement) -> Size {
@@ -110,10 +113,14 @@ pub spec fn is_listed(allowances: [Allowance], solver: Str) -> Bool {
   any allowance in allowances { allowance.solver == solver }
 }
 
+fn Web.has_solver(self, name: Str) -> Bool {
+  @allowances.any(allowance => allowance.solver == name)
+}
+
 pub fn Web.check_listed(self, name: SolverName) {
   claim succeeds == is_listed(@allowances, name)
 
-  if not @allowances.any(allowance => allowance.solver == name) { fail UnknownSolver { name } }
+  if not @has_solver(name) { fail UnknownSolver { name } }
 }
 
 pub fn Goal.failure_count(self, solver: Str) -> Size {
@@ -184,11 +191,19 @@ pub fn Web.apply(edit self, event: Event) {
     :proposed(proposed) => any goal in old @goals { goal.statement == proposed.goal }
     :failed(failed) => is_listed(old @allowances, failed.solver)
       and any goal in old @goals { goal.statement == failed.goal }
-    :retried => true
+    :retried | :enlisted(_) => true
   }
 
   claim if fails { identical(self, old self) }
-  claim @allowances == old @allowances and (old @routes).is_prefix_of(@routes)
+  claim @usual_attempts == old @usual_attempts and (old @routes).is_prefix_of(@routes)
+
+  // A new solver goes at the end. One that's listed keeps its place, and the others are left alone.
+  claim @allowances == match event {
+    :enlisted(given) if is_listed(old @allowances, given.solver) =>
+      (old @allowances).map(listed => if listed.solver == given.solver { given } else { listed })
+    :enlisted(given) => old @allowances + [given]
+    else => old @allowances
+  }
 
   // Each route that's added was proposed, and each that was proposed is there.
   claim every id in (old @routes).size..@routes.size {
@@ -247,6 +262,14 @@ pub fn Web.apply(edit self, event: Event) {
       @goals[goal].failures.push(Failure { solver: failed.solver, reason: failed.reason })
     }
     :retried => for edit goal in @goals { goal.failures.clear() }
+    :enlisted(given) => @enlist(given)
+  }
+}
+
+fn Web.enlist(edit self, given: Allowance) {
+  if not @has_solver(given.solver) { return @allowances.push(given) }
+  for edit listed in @allowances {
+    if listed.solver == given.solver { listed.attempts = given.attempts }
   }
 }
 

@@ -1,4 +1,4 @@
-import ./sketches { failure, names, route, sketch }
+import ./sketches { enlistment, failure, names, route, sketch }
 
 test is_statement {
   "∀ n. n + 0 = n" => true
@@ -65,4 +65,20 @@ test "a failure by a solver that isn't listed is refused" {
   var web = sketch("", ["fast"])
   expect web.apply(failure("T")) fails UnknownSolver { name: "default" }
   expect web.goals[theorem].failures.is_empty()
+}
+
+test "a new solver goes at the end, and a listed one keeps its place and its failures" {
+  var web = sketch("T? by fast", ["fast", "slow"])
+  for (solver, attempts, turn) in [
+    ("best", 1, "fast"),
+    ("fast", 1, "slow"),
+    ("slow", 0, "best"),
+    ("fast", 2, "fast"),
+  ] {
+    web.apply(enlistment(solver, attempts))
+    expect web.turn(theorem) == turn
+  }
+
+  expect web.allowances.map(each => "{each.solver} {each.attempts}")
+    == ["fast 2", "slow 0", "best 1"]
 }

@@ -1,6 +1,9 @@
 // Short ways for tests to make a web.
 import random
-import ./proof_web { Event, Failed, Proposal, Proposed, SolverName, Statement, Web, default_solver }
+import ./proof_web {
+  Allowance, AttemptsOrZero, Event, Failed, Proposal, Proposed, SolverName, Statement, Web,
+  default_solver,
+}
 
 pub fn route(goal: Str, steps: [Str], solver: Str? = none) -> Event {
   proposal = Proposal { steps: steps.map(step => statement(step)) }
@@ -13,6 +16,10 @@ pub fn route(goal: Str, steps: [Str], solver: Str? = none) -> Event {
 
 pub fn failure(goal: Str, solver: Str = default_solver) -> Event {
   :failed(Failed { goal: statement(goal), reason: "it gave up", solver: solver_name(solver) })
+}
+
+pub fn enlistment(solver: Str, attempts: AttemptsOrZero) -> Event {
+  :enlisted(Allowance { solver: solver_name(solver), attempts })
 }
 
 pub fn statement(text: Str) -> Statement { Statement.of(text) else panic("not a statement") }

@@ -470,3 +470,38 @@ test "a worker that has locked a goal leaves it if the turn has just passed" {
     })
   })
 }
+
+test "enlist gives a solver the allowance from init, unless it's told another" {
+  with_theorem(() => {
+    for options in ["default --attempts 0", "slow --attempts 5", "slow"] {
+      expect run_command("enlist w {options}") == CommandResult {}
+    }
+
+    expect work("--as slow").exit_code == 1 and asked() == "T T"
+  })
+}
+
+test "an attempt goes on when its turn is moved, and its result counts as usual" {
+  (answer, recorded) = each(
+    ("proved", "Directly, by fast"),
+    ("route A", "A route needs 1"),
+    ("gave-up", "fast: 1 attempt failed, the last because it gave up"),
+    ("route T", "fast: 1 attempt failed, the last because its routes were circular"),
+  )
+  with_folder(fast_and_slow, () => {
+    _workers = start_in_turn(["--as fast 'T,3,{answer}'", "--as slow T,60,proved A,60,proved"])
+    expect run_command("enlist w fast --attempts 0") == CommandResult {}
+    wait(2s)
+    expect report() == "Open: T\n\n1. [running] T\n" and asked() == "T"
+    wait(2s)
+    expect report().contains(recorded) and not report().contains("slow:")
+  })
+}
+
+test "an attempt is canceled if enlist leaves its goal stuck, and that isn't a failure" {
+  with_theorem(() => {
+    worker = start_in_turn(["T,60,proved"])[0]
+    expect run_command("enlist w default --attempts 0") == CommandResult {}
+    expect worker.wait_for_exit(5s) == 1 and worker.stdout() == "Blocked: T\n\n1. [stuck] T\n"
+  })
+}
