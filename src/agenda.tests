@@ -157,5 +157,5 @@ test "the agenda agrees with a plain model on larger webs" (seed: Int) {
 }
 
 test "the agenda agrees with a plain model with several solvers" (seed: Int) {
-  for size in [5, 10, 20] { check_agenda(grown(seed, size, ["fast", "slow"])) }
+  for size in [5, 10, 20] { check_agenda(sketches.contested(seed, size)) }
 }

@@ -6,8 +6,8 @@ import ./journal
 import ./locks
 import ./needs { Needs, Verdict, is_verdict_on }
 import ./proof_web {
-  Allowance, Attempts, AttemptsOrZero, Proposal, Proposed, SolverName, Statement, Web,
-  default_solver,
+  Allowance, Attempts, AttemptsOrZero, Proposal, Proposed, RetriedSolver, SolverName, Statement,
+  Web, default_solver,
 }
 import ./report
 import ./solver { Solver }
@@ -21,8 +21,8 @@ type Command =
   | route(folder: cli.File, statement: Statement, steps: Steps, Route)  // add a route to a claim
   // run a solver on open claims
   | work(folder: cli.File, arguments: List<Text>, Work)
-  | report(folder: cli.File)  // print the argument, or what blocks it
-  | retry(folder: cli.File)   // forget all failed attempts
+  | report(folder: cli.File)        // print the argument, or what blocks it
+  | retry(folder: cli.File, Retry)  // forget failed attempts
 
 data Init {
   attempts: Attempts = 3,  // how many of each solver's attempts at a claim may fail
@@ -43,12 +43,17 @@ data Work {
   name: cli.AnyText?,   // which of the folder's solvers this is
 }
 
+data Retry {
+  name: cli.AnyText?,  // forget only this solver's
+}
+
 type TimeLimit = Duration where it > 0s, "has to be above 0s"
 type Steps = List<Statement> where it.size > 0
 
 Command is cli.Cli
 Init is cli.Cli { attempts as "--attempts N", solvers as "--solvers NAME,NAME" }
 Enlist is cli.Cli { attempts as "--attempts N" }
+Retry is cli.Cli { name as "--as NAME" }
 Route is cli.Cli { note as "--note TEXT" }
 
 Work is cli.Cli {
@@ -112,6 +117,13 @@ fn add_route(folder: Path, goal: Statement, proposal: Proposal) -> u8 {
   0
 }
 
+fn retry(folder: Path, name: SolverName?) {
+  var shared_web = journal.open(folder)
+  shared_web.record(
+    if name is some(solver) { :retried_solver(RetriedSolver { solver }) } else { :retried }
+  )
+}
+
 fn work(folder: Path, chosen: Solver) -> u8 {
   (web, received) = sockets.until_signal([:int, :term, :hup], solver.grace * 3, () => {
     worker.run(folder, chosen)
@@ -159,10 +171,8 @@ fn run(command: Command) -> u8 {
       return work(folder.path(), Solver { name, program: options.solver, arguments, time_limit })
     }
     :report(folder) => return print_report(folder.path(), journal.open(folder.path()).web)
-    :retry(folder) => {
-      var shared_web = journal.open(folder.path())
-      shared_web.record(:retried)
-    }
+    :retry(folder, options) =>
+      retry(folder.path(), options.name.map(name => parse_name(name.text())))
   }
 
   0

@@ -87,6 +87,8 @@ test "a bad, repeated or unlisted solver is refused by name, and changes nothing
     ("init x T --solvers a,b,a", refusal("the solver a is listed twice")),
     ("enlist w a,b", bad_name(`"a,b"`)),
     ("enlist w -big", bad_name("-big")),
+    ("retry w --as ''", bad_name(`""`)),
+    ("retry w --as slow", refusal("the folder has no solver named slow")),
     ("work w --as café --solver solver", bad_name(`"café"`)),
     ("work w --as Default --solver solver", refusal("the folder has no solver named Default")),
   )

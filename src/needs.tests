@@ -158,7 +158,7 @@ test "on larger webs, routes and needs agree with a plain model" (seed: Int) {
 }
 
 test "with several solvers, routes and needs agree with a plain model" (seed: Int) {
-  for size in [5, 10, 40] { check_needs(grown(seed, size, ["fast", "slow"])) }
+  for size in [5, 10, 40] { check_needs(sketches.contested(seed, size)) }
 }
 
 test "grown webs are often large and open, with every kind of route" {

@@ -30,8 +30,15 @@ pub data Allowance { solver: SolverName, attempts: AttemptsOrZero }
 pub data Proposal { steps: List<Statement>, note: Text = "" }
 
 // The only ways in which a web changes.
-pub type Event = proposed(Proposed) | failed(Failed) | retried | enlisted(Allowance)
+pub type Event =
+  | proposed(Proposed)
+  | failed(Failed)
+  | retried
+  | retried_solver(RetriedSolver)
+  | enlisted(Allowance)
+
 pub data Failed { goal: Statement, reason: Text, solver: SolverName = default_solver }
+pub data RetriedSolver { solver: SolverName }
 
 // Routes that were given by hand have no solver.
 pub data Proposed { goal: Statement, routes: List<Proposal>, solver: SolverName? = none }
@@ -191,6 +198,7 @@ pub fn Web.apply(edit self, event: Event) {
     :proposed(proposed) => any goal in old @goals { goal.statement == proposed.goal }
     :failed(failed) => is_listed(old @allowances, failed.solver)
       and any goal in old @goals { goal.statement == failed.goal }
+    :retried_solver(retried) => is_listed(old @allowances, retried.solver)
     :retried | :enlisted(_) => true
   }
 
@@ -224,7 +232,8 @@ pub fn Web.apply(edit self, event: Event) {
     event is :proposed(proposed) and @routes[id].solver == proposed.solver
   }
 
-  // A failure counts once, against its own goal and solver alone, until a retry.
+  // A failure counts once, against its own goal and solver alone, until a retry of that solver or
+  // of all.
   claim if event is :proposed(_) {
     only_adds_goals(old @goals, @goals)
   } else {
@@ -234,6 +243,8 @@ pub fn Web.apply(edit self, event: Event) {
           :failed(failed) if failed.goal == before.statement =>
             before.failures + [Failure { solver: failed.solver, reason: failed.reason }]
           :retried => []
+          :retried_solver(retried) =>
+            before.failures.filter(failure => failure.solver != retried.solver)
           else => before.failures
         }
     }
@@ -262,6 +273,12 @@ pub fn Web.apply(edit self, event: Event) {
       @goals[goal].failures.push(Failure { solver: failed.solver, reason: failed.reason })
     }
     :retried => for edit goal in @goals { goal.failures.clear() }
+    :retried_solver(retried) => {
+      @check_listed(retried.solver)
+      for edit goal in @goals {
+        goal.failures.retain(failure => failure.solver != retried.solver)
+      }
+    }
     :enlisted(given) => @enlist(given)
   }
 }

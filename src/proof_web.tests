@@ -82,3 +82,12 @@ test "a new solver goes at the end, and a listed one keeps its place and its fai
   expect web.allowances.map(each => "{each.solver} {each.attempts}")
     == ["fast 2", "slow 0", "best 1"]
 }
+
+test "a retry of one solver forgets its failures at every goal, and nobody else's" {
+  solvers: List<SolverName> = ["fast", "slow"]
+  var web = sketch("T < A, T? by fast, T? by slow, T? by fast, A?? by fast", solvers)
+  web.apply(:retried_solver(RetriedSolver { solver: "fast" }))
+  expect web == sketch("T < A, T? by slow", solvers)
+  web.apply(:retried)
+  expect web == sketch("T < A", solvers)
+}

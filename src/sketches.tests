@@ -1,8 +1,8 @@
 // Short ways for tests to make a web.
 import random
 import ./proof_web {
-  Allowance, AttemptsOrZero, Event, Failed, Proposal, Proposed, SolverName, Statement, Web,
-  default_solver,
+  Allowance, AttemptsOrZero, Event, Failed, Proposal, Proposed, RetriedSolver, SolverName,
+  Statement, Web, default_solver,
 }
 
 pub fn route(goal: Str, steps: [Str], solver: Str? = none) -> Event {
@@ -106,6 +106,21 @@ pub fn grown(seed: Int, max_goals: Size = 40, solvers: [SolverName] = [default_s
     }
 
     if rng.below(100) < proving { web.apply(route(goal.statement, [])) }
+  }
+
+  web
+}
+
+// Makes a web with several solvers, some of which came late, were set aside or were retried.
+pub fn contested(seed: Int, max_goals: Size) -> Web {
+  var rng = random.new(~seed), web = grown(seed, max_goals, ["fast", "slow"])
+  for _ in 0..rng.below(4) {
+    solver = solver_name(["fast", "slow", "best"][rng.below(3)])
+    web.apply(enlistment(solver, rng.below(4)))
+    if rng.below(4) == 0 { web.apply(:retried_solver(RetriedSolver { solver })) }
+    for goal in copy web.goals {
+      for _ in 0..rng.below(4) { web.apply(failure(goal.statement, solver)) }
+    }
   }
 
   web

@@ -505,3 +505,25 @@ test "an attempt is canceled if enlist leaves its goal stuck, and that isn't a f
     expect worker.wait_for_exit(5s) == 1 and worker.stdout() == "Blocked: T\n\n1. [stuck] T\n"
   })
 }
+
+test "a retry gives the turn back, but not the goal while another solver has it" {
+  retry = each("retry w", "retry w --as fast")
+  with_folder(fast_and_slow, () => {
+    workers = start_in_turn(["--as fast", "--as slow T,5,proved"])
+    wait(1s)
+    expect run_command(retry) == CommandResult {}
+    expect report() == "Open: T\n\n1. [running] T\n"
+    expect workers.all(worker => worker.wait_for_exit(9s) == 0) and asked() == "T T T"
+    expect report() == "Proved: T\n\n1. T\n   Directly, by slow\n"
+  })
+}
+
+test "a retry of one solver gives only that one more attempts" {
+  with_folder(fast_and_slow, () => {
+    expect start_in_turn(["--as fast", "--as slow"]).all(worker => worker.wait_for_exit(5s) == 1)
+    expect run_command("retry w --as slow") == CommandResult {}
+    expect report()
+      == "Open: T\n\n1. [ready for slow] T\n"
+        + "   fast: 2 attempts failed, the last because it gave up\n"
+  })
+}
