@@ -1,7 +1,7 @@
 // Chooses which goals to give to solvers, and in what order.
 import graph { Network }
 import ./needs { Needs, unproved_steps }
-import ./proof_web { Web, theorem }
+import ./proof_web { SolverName, Web, theorem }
 
 // An estimate of the work that's left: one for each unproved goal, and one for each of its failed
 // attempts. A shared step counts each time that it's used, so this can double at every level. It
@@ -19,11 +19,23 @@ pub fn ready_goals(web: Web, needs: Needs) -> List<Size> {
   })
 }
 
-// Returns those of the goals at which it's this solver's turn, in the same order.
-pub fn goals_for(web: Web, goals: [Size], solver: Str) -> List<Size> {
-  claim every goal in result { goals.has(goal) and web.is_turn_of(solver, goal) }
+// Whose the ready goals are, as one solver sees it.
+pub data Turns {
+  // The goals that are its own, in their order.
+  own: List<Size>,
+  // If it has none, the solvers that do, in the list's order.
+  awaited: List<SolverName> = [],
+}
 
-  goals.filter(goal => web.turn(goal) == solver)
+pub fn Turns.of(web: Web, ready: [Size], solver: Str) -> Turns {
+  claim every goal in result.own { ready.has(goal) and web.is_turn_of(solver, goal) }
+
+  own = ready.filter(goal => web.turn(goal) == solver)
+  if not own.is_empty() { return Turns { own } }
+
+  owners = Set.of(ready.filter_map(goal => web.turn(goal).map(name => Text(name))))
+  awaited = web.allowances.map(allowance => allowance.solver).filter(name => owners.has(name))
+  Turns { own, awaited }
 }
 
 // Efforts are worked out from the bottom up, and the smallest first, as in Dijkstra's algorithm.

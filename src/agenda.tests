@@ -159,3 +159,24 @@ test "the agenda agrees with a plain model on larger webs" (seed: Int) {
 test "the agenda agrees with a plain model with several solvers" (seed: Int) {
   for size in [5, 10, 20] { check_agenda(sketches.contested(seed, size)) }
 }
+
+// The ticket's rule: a goal's turn belongs to the first listed solver that has attempts left on it.
+fn plain_turn(web: Web, goal: Size) -> Text {
+  with_attempts = web.allowances.filter(each => {
+    web.goals[goal].failures.filter(failure => failure.solver == each.solver).size < each.attempts
+  })
+
+  with_attempts[0].solver
+}
+
+test "each ready goal is one solver's, and the others know whose" (seed: Int) {
+  web = sketches.contested(seed, each(5, 20))
+  ready = ready_goals(web, Needs.of(web))
+  solvers = web.allowances.map(each => each.solver)
+  owners = solvers.filter(solver => ready.any(goal => plain_turn(web, goal) == solver))
+  for solver in solvers {
+    turns = Turns.of(web, ready, solver)
+    expect turns.own == ready.filter(goal => plain_turn(web, goal) == solver)
+    expect turns.awaited == if owners.has(solver) { [] } else { owners }
+  }
+}

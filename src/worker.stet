@@ -3,7 +3,7 @@ import io
 import system
 import tasks
 import unix { Stderr }
-import ./agenda
+import ./agenda { Turns }
 import ./derivation { goal_could_help }
 import ./journal { Journal }
 import ./locks { Lock }
@@ -40,15 +40,16 @@ type Worker {
   // These three are up to date with the first `planned_lines` lines of the journal.
   needs: Needs,
   ready: List<Size>,
-  // The ready goals at which it's this solver's turn.
-  own: List<Size>,
+  turns: Turns,
   planned_lines: Int,
+  // The solvers that it last named in its log, if it has taken no goal since.
+  named: List<SolverName> = [],
 }
 
 spec fn Worker.is_up_to_date(self) -> Bool {
   @planned_lines == @journal.line_count
     and @needs.are_right_for(@journal.web)
-    and every goal in @own { @ready.has(goal) and @journal.web.is_turn_of(@name, goal) }
+    and every goal in @turns.own { @ready.has(goal) and @journal.web.is_turn_of(@name, goal) }
 }
 
 // Its plan is never out of date without the line count showing it.
@@ -64,7 +65,13 @@ pub fn run(folder: Path, solver: Solver) -> proof_web.Web {
 
   var worker = Worker.new(folder, solver.name)
   while worker.needs.verdict() is :open and not is_stopping() {
-    if worker.take_goal() is some(lock) { worker.attempt(solver, lock) } else { _ = pause() }
+    if worker.take_goal() is some(lock) {
+      worker.named = []
+      worker.attempt(solver, lock)
+    } else {
+      worker.say_whose_turn()
+      _ = pause()
+    }
 
     worker.catch_up()
   }
@@ -87,8 +94,8 @@ fn Worker.new(folder: Path, name: SolverName) -> Worker {
   opened.web.check_listed(name)
   needs = Needs.of(opened.web)
   ready = agenda.ready_goals(opened.web, needs)
-  own = agenda.goals_for(opened.web, ready, name)
-  Worker { folder, name, planned_lines: opened.line_count, journal: opened, needs, ready, own }
+  turns = Turns.of(opened.web, ready, name)
+  Worker { folder, name, planned_lines: opened.line_count, journal: opened, needs, ready, turns }
 }
 
 fn Worker.catch_up(edit self) {
@@ -100,7 +107,7 @@ fn Worker.catch_up(edit self) {
   if @planned_lines == @journal.line_count { return }
   @needs = Needs.of(@journal.web)
   @ready = agenda.ready_goals(@journal.web, @needs)
-  @own = agenda.goals_for(@journal.web, @ready, @name)
+  @turns = Turns.of(@journal.web, @ready, @name)
   @planned_lines = @journal.line_count
 }
 
@@ -115,11 +122,11 @@ fn Worker.take_goal(edit self) -> Lock? {
   }
 
   loop {
-    lock = try locks.lock_first(@folder, @own)
+    lock = try locks.lock_first(@folder, @turns.own)
 
     // Its last holder may have only just finished with it.
     @catch_up()
-    if @own.has(lock.goal) { return lock }
+    if @turns.own.has(lock.goal) { return lock }
   }
 }
 
@@ -241,6 +248,12 @@ fn Worker.count_failure(edit self, goal: Size, reason: Str) {
 
   failed = Failed { goal: @journal.web.goals[goal].statement, reason, solver: @name }
   tasks.uncanceled(forever, () => @journal.record(:failed(failed)))
+}
+
+fn Worker.say_whose_turn(edit self) {
+  if @turns.awaited.is_empty() or @turns.awaited == @named { return }
+  @named = @turns.awaited
+  Log.line(system.unquoted_line("every ready claim is for {@named.join(" or ")}"))
 }
 
 fn Worker.say(self, news: Str, goal: Size) { Log.line(@log_line(news, goal)) }

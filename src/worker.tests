@@ -527,3 +527,38 @@ test "a retry of one solver gives only that one more attempts" {
         + "   fast: 2 attempts failed, the last because it gave up\n"
   })
 }
+
+test "a worker waits for solvers that have no worker, and says whose turn it is just once" {
+  with_folder("--solvers fast,mid,slow --attempts 1", () => {
+    slow = start_in_turn(["--as slow B,0,proved"])[0]
+    expect run_command("route w T A B").exit_code == 0
+    wait(5s)
+    expect slow.stderr() == "every ready claim is for fast\n"
+
+    _fast = start_worker("--as fast A,0,gave-up B,2,gave-up")
+    wait(5s)
+    expect slow.exit_code() is none
+    expect slow.stderr().lines()[1..]
+      == ["every ready claim is for fast or mid", "every ready claim is for mid"]
+  })
+}
+
+test "a worker says again whose turn it is after an attempt of its own" {
+  with_folder(fast_and_slow, () => {
+    slow = start_in_turn(["--as slow 'T,0,route A'", "--as fast A,60,proved"])[0]
+    wait(5s)
+    expect slow.stderr()
+      == "every ready claim is for fast\nT: trying\nT: split\nevery ready claim is for fast\n"
+  })
+}
+
+test "a worker doesn't speak of other solvers while a ready goal is its own solver's" {
+  with_folder(fast_and_slow, () => {
+    expect run_command("route w T A B").exit_code == 0
+    _first = start_worker("--as fast A,0,gave-up B,60,proved")
+    wait(2s)
+    second = start_worker("--as fast")
+    wait(2s)
+    expect report().contains("[ready for slow] A") and second.stderr() == ""
+  })
+}
