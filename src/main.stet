@@ -41,6 +41,7 @@ data Work {
   solver: cli.Setting,  // the program to run, with these ARGUMENTS
   timeout: TimeLimit?,  // how long one attempt may take
   name: cli.AnyText?,   // which of the folder's solvers this is
+  no_wait: Bool,        // end when there's nothing to take
 }
 
 data Retry {
@@ -124,9 +125,9 @@ fn retry(folder: Path, name: SolverName?) {
   )
 }
 
-fn work(folder: Path, chosen: Solver) -> u8 {
+fn work(folder: Path, chosen: Solver, no_wait: Bool) -> u8 {
   (web, received) = sockets.until_signal([:int, :term, :hup], solver.grace * 3, () => {
-    worker.run(folder, chosen)
+    worker.run(folder, chosen, no_wait)
   })
 
   if received is some(signal) {
@@ -168,7 +169,8 @@ fn run(command: Command) -> u8 {
     :work(folder, arguments, options) => {
       name = parse_name(options.name?.text() else default_solver)
       time_limit = options.timeout else forever
-      return work(folder.path(), Solver { name, program: options.solver, arguments, time_limit })
+      chosen = Solver { name, program: options.solver, arguments, time_limit }
+      return work(folder.path(), chosen, options.no_wait)
     }
     :report(folder) => return print_report(folder.path(), journal.open(folder.path()).web)
     :retry(folder, options) =>
@@ -185,7 +187,7 @@ fn main() -> u8 {
   }
 
   claim after cli.read<Command>(_, _, _, _, _) returned :work(_, _, _) {
-    result == trouble or any worker.run(_, _) returned web { is_exit_code_for(web, result) }
+    result == trouble or any worker.run(_, _, _) returned web { is_exit_code_for(web, result) }
   }
 
   command = cli.read<Command>("proofweb") catch e { return cli.report(e) }

@@ -57,10 +57,13 @@ spec fn Worker.can_catch_up(self) -> Bool {
   @planned_lines < @journal.line_count or @is_up_to_date()
 }
 
-// Returns the web as it was when the work ended.
-pub fn run(folder: Path, solver: Solver) -> proof_web.Web {
+// Returns the web as it was when the work ended. With `no_wait`, it also ends when there's nothing
+// to take.
+pub fn run(folder: Path, solver: Solver, no_wait: Bool) -> proof_web.Web {
   claim if succeeds {
-    not is_verdict_on(result, :open) or is_stopping returned true
+    not is_verdict_on(result, :open)
+      or is_stopping returned true
+      or (no_wait and last Worker.are_own_goals_running returned true)
   }
 
   var worker = Worker.new(folder, solver.name)
@@ -70,6 +73,7 @@ pub fn run(folder: Path, solver: Solver) -> proof_web.Web {
       worker.attempt(solver, lock)
     } else {
       worker.say_whose_turn()
+      if no_wait and worker.are_own_goals_running() { break }
       _ = pause()
     }
 
@@ -129,6 +133,9 @@ fn Worker.take_goal(edit self) -> Lock? {
     if @turns.own.has(lock.goal) { return lock }
   }
 }
+
+// A goal that couldn't be locked may still be free, since a report locks each one for a moment.
+fn Worker.are_own_goals_running(self) -> Bool { locks.held(@folder, @turns.own) == @turns.own }
 
 // The lock lasts until the outcome is recorded, so the goal's next holder is sure to see that.
 fn Worker.attempt(edit self, solver: Solver, lock: Lock) {

@@ -562,3 +562,37 @@ test "a worker doesn't speak of other solvers while a ready goal is its own solv
     expect report().contains("[ready for slow] A") and second.stderr() == ""
   })
 }
+
+test "with --no-wait, a worker does all that's its own, and then reports" {
+  with_folder(fast_and_slow, () => {
+    result = work("--as fast --no-wait 'T,0,route A B' B,0,proved")
+    expect asked() == "T A A B" and result.exit_code == 3 and result.stdout == report()
+    expect result.stderr.ends_with("\nevery ready claim is for slow\n")
+
+    (rule, exit_code) = each(("A,0,proved", 0), ("A,0,gave-up", 3))
+    expect work("--as slow --no-wait {rule}").exit_code == exit_code
+  })
+}
+
+test "with --no-wait, a worker doesn't wait for a goal that's running" {
+  with_theorem(() => {
+    _first = start_in_turn(["T,60,proved"])
+    expect work("--no-wait")
+      == CommandResult { exit_code: 3, stdout: "Open: T\n\n1. [running] T\n" }
+  })
+}
+
+test "with --no-wait, a worker doesn't take a report's look at a lock for another's work" {
+  with_theorem(() => {
+    var workers = List<HostProcess>()
+    main_host().run_function(() => {
+      io.make_folders("w/locks")
+      look = io.open_to_write("w/locks/0")
+      look.lock(shared: true)
+      workers = start_in_turn(["--no-wait"])
+      look.unlock()
+    })
+
+    expect workers[0].wait_for_exit(5s) == 1 and asked() == "T T"
+  })
+}
