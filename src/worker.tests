@@ -596,3 +596,27 @@ test "with --no-wait, a worker doesn't take a report's look at a lock for anothe
     expect workers[0].wait_for_exit(5s) == 1 and asked() == "T T"
   })
 }
+
+test "workers prove the theorem just if their solvers know enough between them" (
+  fast: [Knowledge; 6],
+  slow: [Knowledge; 6],
+) {
+  set_time_limit(120s)
+  var provable_goals = Set<Name>()
+  for _ in Name.all {
+    for goal in Name.all {
+      routes = fast[Int(goal)].routes() + slow[Int(goal)].routes()
+      if routes.any(steps => steps.all(step => provable_goals.has(step))) {
+        provable_goals.add(goal)
+      }
+    }
+  }
+
+  fast_rules = "--as fast " + Name.all.map(goal => rule_for(goal, fast[Int(goal)])).join(" ")
+  slow_rules = "--as slow " + Name.all.map(goal => rule_for(goal, slow[Int(goal)])).join(" ")
+  with_folder("--solvers fast,slow --attempts 1", () => {
+    for worker in start_in_turn([slow_rules, fast_rules, fast_rules]) {
+      expect worker.wait_for_exit(120s) == if provable_goals.has(:t) { 0 } else { 1 }
+    }
+  })
+}

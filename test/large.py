@@ -46,6 +46,19 @@ check("route alternatives 1 extra", 0, 0)
 check("retry alternatives", 0, 0)
 check("report alternatives", 3, SIZE + 2)
 
+# Each claim has used up the first solver, and all but one the second too.
+make_folder("turns", [
+    {"event": "enlisted", "solver": "slow", "attempts": 1},
+    *(route(0, n) for n in range(1, SIZE + 1)),
+    *(failure(n) for n in range(1, SIZE + 1)),
+    *({**failure(n), "solver": "slow"} for n in range(1, SIZE)),
+])
+check("work turns --no-wait --solver echo proved", 3, SIZE + 1)
+check("enlist turns best", 0, 0)
+check("retry turns --as slow", 0, 0)
+check("work turns --as best --no-wait --solver echo proved", 3, SIZE + 1)
+check("work turns --as slow --solver echo proved", 0, 2)
+
 # Pairs of claims that lean on each other, where one of each pair is out of attempts.
 pairs = [(n, n + 1) for n in range(1, SIZE, 2)]
 loops = [event for a, b in pairs for event in (route(0, a, b), route(a, b), route(b, a), failure(b))]
