@@ -240,10 +240,10 @@ pub fn Web.apply(edit self, event: Event) {
     @goals.size == (old @goals).size and every id, before in old @goals {
       @goals[id].statement == before.statement
         and @goals[id].failures == match event {
-          :failed(failed) if failed.goal == before.statement =>
+          :failed(failed) if succeeds and failed.goal == before.statement =>
             before.failures + [Failure { solver: failed.solver, reason: failed.reason }]
           :retried => []
-          :retried_solver(retried) =>
+          :retried_solver(retried) if succeeds =>
             before.failures.filter(failure => failure.solver != retried.solver)
           else => before.failures
         }
