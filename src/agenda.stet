@@ -29,6 +29,7 @@ pub data Turns {
 
 pub fn Turns.of(web: Web, ready: [Size], solver: Str) -> Turns {
   claim every goal in result.own { ready.has(goal) and web.is_turn_of(solver, goal) }
+  claim every goal in ready { result.own.has(goal) or not web.is_turn_of(solver, goal) }
 
   own = ready.filter(goal => web.turn(goal) == solver)
   if not own.is_empty() { return Turns { own } }

@@ -66,6 +66,10 @@ pub fn run(folder: Path, solver: Solver, no_wait: Bool) -> proof_web.Web {
       or (no_wait and last Worker.are_own_goals_running returned true)
   }
 
+  claim before Worker.attempt(taker, _, lock) {
+    taker.name == solver.name and taker.journal.web.is_turn_of(solver.name, lock.goal)
+  }
+
   var worker = Worker.new(folder, solver.name)
   while worker.needs.verdict() is :open and not is_stopping() {
     if worker.take_goal() is some(lock) {
@@ -147,11 +151,15 @@ fn Worker.attempt(edit self, solver: Solver, lock: Lock) {
     }
   }
 
-  claim before Worker.count_failure(_, failed, _) {
-    failed == lock.goal and Worker.conclude(goal: failed) returned some(_)
+  claim before Worker.count_failure(worker, failed, _) {
+    worker.name == old @name
+      and failed == lock.goal
+      and Worker.conclude(goal: failed) returned some(_)
   }
 
-  claim before Worker.conclude(_, concluded, _) { concluded == lock.goal }
+  claim before Worker.conclude(worker, concluded, _) {
+    worker.name == old @name and concluded == lock.goal
+  }
 
   @say("trying", lock.goal)
   question = protocol.question(@journal.web, lock.goal, @name)
