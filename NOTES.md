@@ -53,8 +53,8 @@ None.
 - Names that differ in case are different solvers.
 - A worker says whose the ready claims are even with `--no-wait`. It says so again only when the
   names change, or after an attempt of its own. A claim that's running may still count as ready.
-- Versions from before the list of solvers can use a folder until it's given a list, or has an
-  `enlist` or a `retry --as`. Then they stop, and say that the journal may be from a newer version.
+- A version from before the list of solvers can't read a folder that this one has started or worked
+  in, even with only `default`. It stops, and says that the journal may be from a newer version.
 - Canceled work isn't a failed attempt. A solver that can't be started, or that uses the terminal,
   stops its worker with exit code 2, and isn't one either. The same goes for a solver that fails
   when standard error can't be written, since that may be why.

@@ -4,7 +4,7 @@
 import crc
 import io
 import json { Json }
-import ./proof_web { Allowance, Attempts, Event, SolverName, Statement, Web, default_solver }
+import ./proof_web { Attempts, Event, SolverName, Statement, Web, default_solver }
 
 data Header { theorem: Statement, attempts: Attempts, solvers: List<SolverName> = [default_solver] }
 Header is Json { is_saved = true }
@@ -41,15 +41,10 @@ pub fn create(
   solvers: [SolverName] = [default_solver],
 ) {
   io.make_folders(folder)
-  var lines = framed(json.encode(Header { theorem, attempts, solvers }))
-
-  // This event changes nothing, but it stops older versions. They would overlook the header's list,
-  // and spoil the journal with failures of a solver that isn't on it.
-  if solvers.first_where(name => name != default_solver) is some(solver) {
-    lines.add(framed(json.encode(Event.enlisted(Allowance { solver, attempts }))))
+  header = framed(json.encode(Header { theorem, attempts, solvers }))
+  io.save_new(path_in(folder), header) catch io.Error { reason: :exists, .. } {
+    fail Problem.exists
   }
-
-  io.save_new(path_in(folder), lines) catch io.Error { reason: :exists, .. } { fail Problem.exists }
 }
 
 // This writes nothing, so it works for a user who may only read the folder.

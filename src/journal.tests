@@ -126,9 +126,8 @@ test "in a journal from before there were lists of solvers, the default one owns
   expect open("w").web == sketches.sketch("T? by default", ["default"])
 }
 
-test "a list of solvers reads back, and comes with an event that older versions don't know" {
+test "a list of solvers reads back in its order" {
   solvers: List<SolverName> = each(["default"], ["solo"], ["default", "slow", "best"])
   create("w", "T", 2, solvers)
   expect open("w").web == Web.new("T", 2, solvers)
-  expect io.read_text("w/journal").contains(`"enlisted"`) == (solvers != ["default"])
 }
