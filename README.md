@@ -27,26 +27,49 @@ With `'1001 is prime'` you get the list of what blocks it.
 ## Commands
 | Command | What it does |
 |-|-|
-| `init FOLDER THEOREM [--attempts N]` | Starts a folder. N attempts at a claim may fail, or 3 by default |
+| `init FOLDER THEOREM [--attempts N] [--solvers NAME,NAME]` | Starts a folder. N of each solver's attempts at a claim may fail, or 3 by default |
+| `enlist FOLDER NAME [--attempts N]` | Adds a solver at the end of the list, or changes its allowance, even while workers run. N is as for `init` by default, and 0 sets the solver aside |
 | `route FOLDER CLAIM STEP... [--note TEXT]` | Adds a route by hand, even while workers run |
-| `work FOLDER --solver PROGRAM [--timeout 10m] [-- ARGUMENT...]` | Works until the theorem is proved or blocked. Start and kill as many as you like |
+| `work FOLDER --solver PROGRAM [--as NAME] [--no-wait] [--timeout 10m] [-- ARGUMENT...]` | Works until the theorem is proved or blocked, or with `--no-wait` until there's nothing to take. Start and kill as many as you like |
 | `report FOLDER` | Prints the outline, or each claim in the way: `ready`, `running`, `waiting` for its routes, or `stuck` |
-| `retry FOLDER` | Forgets all failed attempts, as for a better solver |
+| `retry FOLDER [--as NAME]` | Forgets all failed attempts, or only that solver's |
 
-`work` and `report` exit with 0 if the theorem is proved and 1 if it's blocked, and `report` with 3
-if it's still open. Any command exits with 2 for an error.
+`work` and `report` exit with 0 if the theorem is proved and 1 if it's blocked, and `report` and
+`work --no-wait` with 3 if it's still open. Any command exits with 2 for an error.
 
 Workers first take the claims of the whole argument that has the least left to do: the fewest
 unproved claims, with each failed attempt counted as one more, and a shared step once for each use.
 Between equals, they take the claim that more open routes share. A worker stops its solver when no
 open route needs the claim.
 
+## Several solvers
+A folder has an ordered list of named solvers, so that a costly one is only run where a cheap one
+has failed:
+
+    out/proofweb init /tmp/hard 'the theorem' --solvers fast,slow
+    out/proofweb work /tmp/hard --as fast --solver ./quick-prover > /dev/null &
+    out/proofweb work /tmp/hard --as slow --solver ./costly-prover
+
+A name is an ASCII letter, followed by any ASCII letters, digits and hyphens. Without `--solvers`,
+and in a folder from before there were lists, there's one solver, `default`. That's also the one
+that a worker runs without `--as`.
+
+A claim's turn belongs to the first listed solver that has attempts left on it, so new steps begin
+with the first solver, whoever proposed them. A claim is out of attempts only when no solver has
+any. A worker takes only the claims whose turn is its solver's. If they're all another's, it says
+whose on standard error, and waits. **A turn waits even for a solver that has no worker,** so start
+one for each, or set the solver aside.
+
+Unless `default` is the only solver, a report says `[ready for NAME]`, and has a line for each
+solver's failures. An outline credits whoever first gave each proof or route, as in `Directly, by
+fast`, unless that was a person or `default`.
+
 ## Writing a solver
 Keep the program outside the shared folder, or a worker will refuse to run it.
 
 A solver reads `claim TEXT` and `attempt NUMBER` as the first two lines of its input, and then any
-routes that the claim already has. It exits with 0, having printed `proved [NOTE]`, or
-`gave-up [REASON]`, or one or more routes:
+routes that the claim already has. The number counts only its own failures. It exits with 0, having
+printed `proved [NOTE]`, or `gave-up [REASON]`, or one or more routes:
 
     route [NOTE]
     step TEXT
@@ -78,15 +101,20 @@ Nothing checks the mathematics: each proof and route is taken on trust.
 
 **Proved,** for any web:
 - **The web is what was said.** A proposal adds its routes, each with just its own steps, and no
-  others. Only a route that has its own claim as a step is left out, and no event removes one. A
-  failure counts once, against its own claim alone, until a retry.
+  others. Only a route that has its own claim as a step is left out, and no event removes one or
+  changes who gave it. A failure counts once, against its own claim and solver alone, until a retry
+  of that solver or of all. Enlisting adds a solver at the end, or changes only its allowance.
+- **Solvers keep to their turns.** A worker starts on a claim only if, in the web as last read, its
+  solver is the first in the list with attempts left on it. It records its results under that
+  solver's name.
 - **An answer counts for its own claim.** A worker records a proof, routes or a failure only for the
   claim that it has locked. A route that's read from a solver always has a step, so it can't pass
   for a direct proof.
 - **The verdict is right.** A claim counts as proved just when it has an argument with no circle. So
   if every route is valid, no false claim counts as proved. The theorem is blocked just when it
-  couldn't be proved even if every attempt that's left succeeded. The report's first word gives that
-  verdict on the web that was read, and so does the exit code of `work` or `report`, unless it's 2.
+  couldn't be proved even if every attempt left to every solver succeeded. The report's first word
+  gives that verdict on the web that was read, and so does the exit code of `work` or `report`,
+  unless it's 2.
 - **Useful work isn't dropped.** If an argument with no circle could still prove the theorem, then
   none of the routes that it has left to finish is called circular or blocked, and each claim that
   it has left to prove counts as needed. One part of that is checked on every call instead: which
@@ -96,9 +124,9 @@ Nothing checks the mathematics: each proof and route is taken on trust.
   unproved, and is the theorem or such a step.
 - **Workers act on that.** A worker's watch on its solver ends only when the claim isn't needed in
   the web as last read, or the watch is canceled, or the journal can't be used. A worker doesn't
-  finish while the theorem is open, unless it's told to stop or meets an error. Given that a solver
-  was interrupted or couldn't start, its worker records nothing. It records a failure only after a
-  pause in which it wasn't told to stop.
+  finish while the theorem is open, unless it's told to stop, meets an error or has `--no-wait`.
+  Given that a solver was interrupted or couldn't start, its worker records nothing. It records a
+  failure only after a pause in which it wasn't told to stop.
 - **An answer needs an exit.** A worker takes an answer only from a solver that it has seen exit,
   and only if the exit code was 0.
 - **The calls that locks and crashes depend on are made.** A worker reads the journal again between
@@ -110,20 +138,21 @@ Nothing checks the mathematics: each proof and route is taken on trust.
 The proofs stop at those calls, and at the web in memory. The rest is **only tested:**
 - Against slow, plain models on generated webs of up to 40 claims, with up to five steps to a route:
   that every route that NOTES.md calls circular is found, that there's always a claim to try until
-  the theorem is proved or blocked, and the order of work. On webs of up to six: that an outline
-  cites only earlier lines.
-- By examples and generated events: reading a solver's answer, that the journal reads back as it
-  was written, and the report's text after its first word.
+  the theorem is proved or blocked, and the order of work, with up to three solvers. On webs of up
+  to six: that an outline cites only earlier lines.
+- By examples and generated events: reading names and options, a solver's `attempt` line and its
+  answer, that the journal reads back as it was written, and the report's text after its first word.
 - With workers in simulation: that a solver is stopped when its watch ends and not before, that a
   proof or a route is kept if it comes as its worker is told to stop, telling an interruption from a
   solver's own failure, that a suspended worker keeps an answer that came in time, and that workers
-  finish a proof whenever their solver knows enough.
+  finish a proof whenever their solvers know enough between them and each has a worker. Also that an
+  attempt outlasts a move of its turn, what a waiting worker says, and when `--no-wait` ends.
 - In simulation, with kills, power cuts and failing disks: that no recorded or reported result is
   lost, and that a dead worker costs no attempt. A kill, a failed sync and a power cut all in a row
   can lose results, so that's promised only on a disk that reports no errors.
-- With real processes, killed at random: that no two solvers have one claim at once. Also that a
-  solver's helpers end with it, and that one that outlives its worker keeps the claim locked.
-  Network file systems weren't tried.
+- With real processes, killed at random or with turns that keep moving: that no two solvers have one
+  claim at once. Also that a solver's helpers end with it, and that one that outlives its worker
+  keeps the claim locked. Network file systems weren't tried.
 - With real processes, for several kinds of helper: that a solver that has exited is never called
   late, that its proof or routes outlast a stop and whatever its helpers print afterward, that one
   that's still running has no answer, and that the claim stays locked until the helpers are gone.
