@@ -56,9 +56,9 @@ that a worker runs without `--as`.
 
 A claim's turn belongs to the first listed solver that has attempts left on it, so new steps begin
 with the first solver, whoever proposed them. A claim is out of attempts only when no solver has
-any. A worker takes only the claims whose turn is its solver's. If they're all another's, it says
-whose on standard error, and waits. **A turn waits even for a solver that has no worker,** so start
-one for each, or set the solver aside.
+any. A worker takes only the claims whose turn is its solver's. If every ready claim is
+another's, it says whose on standard error, and waits. **A turn waits even for a solver that has no
+worker,** so start one for each, or set the solver aside.
 
 Unless `default` is the only solver, a report says `[ready for NAME]`, and has a line for each
 solver's failures. An outline credits whoever first gave each proof or route, as in `Directly, by

@@ -11,7 +11,8 @@ PROGRAM = os.environ["PROGRAM"]
 
 def command(arguments, script=None):
     """A worker's solver is a shell script."""
-    return [PROGRAM, *arguments.split(), *(["--solver", "sh", "--", "-c", script] if script else [])]
+    solver = ["--solver", "sh", "--", "-c", script] if script else []
+    return [PROGRAM, *arguments.split(), *solver]
 
 
 def check(arguments, exit_code=0, output="", script=None):
