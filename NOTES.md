@@ -1,7 +1,12 @@
 # Notes
 
 ## Open questions about the spec
-None.
+Two sentences of the ticket for `withdraw` clash with rules below on some inputs. The rules were
+kept. Is that what was meant?
+- "If the claim has another route whose steps are all proved at that moment, it stays proved." It
+  doesn't if those steps were proved only through the claim itself, since that's a circle (rule 1).
+- "Workers stop their attempts at a withdrawn route's steps." They don't at a step that another open
+  route still needs (rule 2). That attempt goes on, and its result counts as usual.
 
 ## Decisions
 - Claims with the same text are the same, and solvers and people are trusted.
@@ -26,7 +31,8 @@ None.
 4. No two solvers work on the same claim at once, whatever their names, and a solver's helpers count
    as part of it.
 5. On a disk that reports no errors, a result that was recorded, or shown in a report, is never
-   lost, whoever is killed and whenever the power fails.
+   lost, whoever is killed and whenever the power fails. Only `withdraw` takes back a proof or a
+   route, and a withdrawal lasts in the same way.
 6. Workers don't give up, or wait forever, while there's a claim to try that could finish the proof.
    This assumes that each solver has a worker, and one that wasn't started with `--no-wait`.
 7. A proof or a route from a solver that exited with 0 within its limit isn't lost because of
@@ -36,6 +42,9 @@ None.
    that made it. The turn belongs to the first listed solver that has attempts left on the claim.
 10. The theorem is blocked just when it couldn't be proved even if every attempt left to every
     solver succeeded.
+11. Once `withdraw` has succeeded, no command started later uses or shows what was withdrawn, even
+    in a solver's input, unless it has been given again.
+12. Withdrawing changes no other proof or route, and nobody's count of failed attempts.
 
 ## Other rules that a user would notice
 - A claim with an open route isn't given to a solver again. It is when its routes have all ended, or
@@ -44,7 +53,13 @@ None.
 - A route is circular if it can't be finished without its own claim, or without a claim that every
   way from the theorem to it passes through, even by circular routes. It makes none of its steps
   needed.
-- A route with the same steps as an earlier one is ignored, and so are its note and who gave it.
+- A route with the same steps as one that the claim has is ignored, and so are its note and who gave
+  it. So one `withdraw` takes it back, however many gave it. Given again, it's the claim's last.
+- A solver that's already running isn't told of a withdrawal. If it then gives the same proof or
+  route, that counts as given again.
+- A failure at a step of a route that was withdrawn during the attempt doesn't count, even if the
+  solver ended before it could be stopped, unless the step is still needed. A proof or a route that
+  came first is kept.
 - If `enlist` or `retry` moves a turn, an attempt under way goes on while its claim is needed, and
   its result counts as usual. But if `enlist` leaves the claim stuck, it isn't needed, and the
   attempt is canceled.
@@ -54,7 +69,8 @@ None.
 - A worker says whose the ready claims are even with `--no-wait`. It says so again only when the
   names change, or after an attempt of its own. A claim that's running may still count as ready.
 - A version from before the list of solvers can't read a folder that this one has started or worked
-  in, even with only `default`. It stops, and says that the journal may be from a newer version.
+  in, even with only `default`. It stops, and says that the journal may be from a newer version. So
+  does a version from before `withdraw`, once something has been withdrawn.
 - Canceled work isn't a failed attempt. A solver that can't be started, or that uses the terminal,
   stops its worker with exit code 2, and isn't one either. The same goes for a solver that fails
   when standard error can't be written, since that may be why.
