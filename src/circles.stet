@@ -31,13 +31,15 @@ pub fn find(web: Web, proofs: [Basis?], is_given: [Bool], is_dead: [Bool]) -> Li
   found
 }
 
-// Each goal that may be tried is given, and each dead route has a step that's impossible.
+// Each goal that may be tried is given, and each dead route is withdrawn or has an impossible step.
 pub spec fn are_fair(web: Web, is_given: [Bool], is_dead: [Bool]) -> Bool {
   is_given.size == web.goals.size
     and is_dead.size == web.routes.size
     and (every goal, given in is_given { given or web.is_out_of_attempts(goal) })
     and every id, dead in is_dead {
-      not dead or any step in web.routes[id].steps { not has_plan(web, step) }
+      not dead
+        or web.routes[id].is_withdrawn
+        or any step in web.routes[id].steps { not has_plan(web, step) }
     }
 }
 

@@ -4,13 +4,17 @@ import ./proof_web { Web, theorem }
 // Why a goal follows. It has no route if it was given. That route's steps all have lower ranks.
 pub data Basis { route: Size?, rank: Size }
 
-// Each basis is a route to its own goal, whose steps all came before. So none relies on itself.
+// Each basis is a route to its own goal that isn't withdrawn, and whose steps all came before. So
+// none relies on itself.
 pub spec fn is_sound(web: Web, bases: [Basis?]) -> Bool {
   bases.size == web.goals.size and every goal, basis in bases {
     if basis is some(found) and found.route is some(id) {
-      id < web.routes.size and web.routes[id].goal == goal and every step in web.routes[id].steps {
-        bases[step] is some(earlier) and earlier.rank < found.rank
-      }
+      id < web.routes.size
+        and web.routes[id].goal == goal
+        and not web.routes[id].is_withdrawn
+        and every step in web.routes[id].steps {
+          bases[step] is some(earlier) and earlier.rank < found.rank
+        }
     }
   }
 }
@@ -18,7 +22,9 @@ pub spec fn is_sound(web: Web, bases: [Basis?]) -> Bool {
 // No route whose steps all follow has been overlooked.
 pub spec fn is_complete(web: Web, bases: [Basis?]) -> Bool {
   bases.size == web.goals.size and every route in web.routes {
-    bases[route.goal] is not none or any step in route.steps { bases[step] is none }
+    route.is_withdrawn
+      or bases[route.goal] is not none
+      or any step in route.steps { bases[step] is none }
   }
 }
 
@@ -101,7 +107,7 @@ pub fn possible_goals(web: Web) -> List<Bool> {
   claim every goal, possible in result { possible or web.is_out_of_attempts(goal) }
 
   claim every route in web.routes {
-    result[route.goal] or any step in route.steps { not result[step] }
+    route.is_withdrawn or result[route.goal] or any step in route.steps { not result[step] }
   }
 
   found = derive(web, List<Bool>.filled_by(web.goals.size, goal => web.has_attempts_left(goal)))
@@ -145,7 +151,8 @@ pub fn derive(web: Web, is_given: [Bool]) -> List<Basis?> {
     }
 
     invariant every other, waiting in web.routes {
-      bases[waiting.goal] is not none
+      waiting.is_withdrawn
+        or bases[waiting.goal] is not none
         or awake.has(other)
         or (waiting.steps.get(steps_done[other]) is some(next)
           and bases[next] is none
@@ -153,7 +160,7 @@ pub fn derive(web: Web, is_given: [Bool]) -> List<Basis?> {
     }
 
     route = web.routes[id]
-    if bases[route.goal] is not none { continue }
+    if route.is_withdrawn or bases[route.goal] is not none { continue }
     if route.steps.get(steps_done[id]) is some(step) {
       if bases[step] is none {
         asleep[step].push(id)
@@ -171,12 +178,12 @@ pub fn derive(web: Web, is_given: [Bool]) -> List<Basis?> {
   bases
 }
 
-// No false goal is ever called proved, so long as each route that was proposed is a valid step of
-// reasoning. A circular argument would break this.
+// No false goal is ever called proved, so long as each route is a valid step of reasoning or has
+// been withdrawn. A circular argument would break this.
 pub proof fn only_truths_are_proved(web: Web, bases: [Basis?], is_true: [Bool], goal: Size) {
   require is_sound(web, bases), assumes_nothing(bases), is_true.size == web.goals.size
   require every route in web.routes {
-    is_true[route.goal] or any step in route.steps { not is_true[step] }
+    route.is_withdrawn or is_true[route.goal] or any step in route.steps { not is_true[step] }
   }
 
   require goal < bases.size, bases[goal] is not none

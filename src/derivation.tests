@@ -18,6 +18,16 @@ test proved_in {
   "T < A B, A < C, B < C, C??, T??, C!" => "T A B C"
 }
 
+test "a goal outlasts a withdrawal just if it has another proof that doesn't rely on it" {
+  expect proved_in("T < A B, A!, B!, -A!") == "B"
+  expect proved_in("T < A, A < B, A!, B!, -A!") == "T A B"
+  expect proved_in("T < A, A < B, A!, B!, -A < B") == "T A B"
+  expect proved_in("T < A, A!, -A!, A!") == "T A"
+
+  // Until then A has a route whose one step is proved, but only by way of A.
+  expect proved_in("T < A, A < B, B < A, A!, -A!") == ""
+}
+
 test "agrees with the spec's rule, whatever is given" (strokes: List<Stroke>, flags: [Bool; 6]) {
   web = drawn(strokes)
   goals = all_goals(web)

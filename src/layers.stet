@@ -16,6 +16,7 @@ pub fn Layers.empty() -> Layers { Layers { turns: [], deadlines: [] } }
 pub fn Layers.of(web: Web, is_given: [Bool], dominators: Dominance) -> Layers {
   var users = List.filled(web.goals.size, List<Size>())
   for id, route in web.routes {
+    if route.is_withdrawn { continue }
     for step in route.steps { users[step].push(id) }
   }
 

@@ -2,8 +2,9 @@ import graph { Graph }
 import ./sketches { all_goals, consequences, grown }
 
 test "a step that's said to do without a goal follows without any of its dominators" (seed: Int) {
-  web = grown(seed, 20)
-  edges = web.routes.flat_map(route => route.steps.map(step => (Int(route.goal), Int(step))))
+  web = if each(true, false) { grown(seed, 20) } else { sketches.pruned(seed, 20) }
+  edges = sketches.standing_routes(web)
+    .flat_map(route => route.steps.map(step => (Int(route.goal), Int(step))))
   links = Graph.from_edges(web.goals.size, edges) else panic("the steps are in range")
   dominators = Dominance.of(links, edges, proof_web.theorem)
   is_given = all_goals(web).map(goal => web.has_attempts_left(goal))

@@ -6,7 +6,7 @@ import ./proof_web { Web, theorem }
 
 pub type Outlook =
   | viable
-  | dead      // One of its steps can't be proved by any attempts that are left.
+  | dead      // It's withdrawn, or has a step that can't be proved by any attempts that are left.
   | circular  // It could only be finished by relying on its goal, or on one that its goal is for.
 
 pub type Verdict = proved | open | blocked
@@ -78,7 +78,8 @@ pub fn Needs.of(web: Web) -> Needs {
   claim result.is_needed[theorem]
     == (result.is_possible[theorem] and result.proofs[theorem] is none)
   claim every id, route in web.routes {
-    (result.outlooks[id] is :dead) == any step in route.steps { not result.is_possible[step] }
+    (result.outlooks[id] is :dead)
+      == (route.is_withdrawn or any step in route.steps { not result.is_possible[step] })
   }
 
   // A goal is never written off while it has an attempt left, or a route that isn't dead.
@@ -96,7 +97,8 @@ pub fn Needs.of(web: Web) -> Needs {
   })
 
   is_possible = derivation.possible_goals(web)
-  is_dead = web.routes.map(route => route.steps.any(step => not is_possible[step]))
+  is_dead =
+    web.routes.map(route => route.is_withdrawn or route.steps.any(step => not is_possible[step]))
   is_circular = circles.find(web, proofs, is_given, is_dead)
   outlooks = List<Outlook>.filled_by(web.routes.size, id => {
     if is_dead[id] { :dead } else if is_circular[id] { :circular } else { :viable }

@@ -39,12 +39,20 @@ test "a loop is open while either of its goals could be proved first" {
   expect needed_in("T < A B, A < B C, B < A D") == "T A B C D"
 }
 
+test "a withdrawn route makes none of its steps needed, but another route may" {
+  expect needed_in("T < A B, A < C, -T < A B") == "T"
+  expect needed_in("T < A S, T < B S, -T < A S") == "T S B"
+  expect needed_in("T < A B, A < C, A!, B!, -A!") == "T A C"
+}
+
 fn verdict_of(text: Str) -> Verdict { Needs.of(sketch(text)).verdict() }
 
 test verdict_of {
-  "T < A, T??"      => :open
-  "T < A, T??, A??" => :blocked
-  "T < A, T??, A!"  => :proved
+  "T < A, T??"         => :open
+  "T < A, T??, A??"    => :blocked
+  "T < A, T??, A!"     => :proved
+  "T < A, T??, -T < A" => :blocked
+  "T??, T!, -T!"       => :blocked
 }
 
 test "the theorem isn't blocked until every solver is out of attempts" {
@@ -78,7 +86,7 @@ test "a needed goal is unproved, and is a step of a route that could be finished
   untried = triable_goals(web)
   for goal in all_goals(web).filter(goal => needs.is_needed[goal]) {
     expect not follows(web, goal, [])
-    expect goal == theorem or web.routes.any(route => {
+    expect goal == theorem or sketches.standing_routes(web).any(route => {
       needs.is_needed[route.goal]
         and route.steps.has(goal)
         and route.steps.all(step => follows(web, step, untried, [theorem, route.goal]))
@@ -104,7 +112,8 @@ test "a route is circular just when it can't do without what its goal is for" (
   for id, route in web.routes {
     if not needs.is_needed[route.goal] { continue }
     above = all_goals(web).filter(goal => not has_way(web, needs, theorem, route.goal, [goal]))
-    expect needs.is_open(web, id) == route.steps.all(step => follows(web, step, untried, above))
+    expect needs.is_open(web, id)
+      == (not route.is_withdrawn and route.steps.all(step => follows(web, step, untried, above)))
   }
 }
 
@@ -125,7 +134,8 @@ fn reached(web: Web, proved: Set<Size>, avoided: Size?, is_chosen: fn(Size) -> B
 fn plain_outlooks(web: Web) -> List<Outlook> {
   untried = triable_goals(web)
   (proved, possible) = (consequences(web, []), consequences(web, untried))
-  is_live = web.routes.map(route => route.steps.all(step => possible.has(step)))
+  is_live =
+    web.routes.map(route => not route.is_withdrawn and route.steps.all(step => possible.has(step)))
   below = reached(web, proved, none, id => is_live[id])
   without = all_goals(web).map(goal => reached(web, proved, goal, id => is_live[id]))
   outlooks = List<Outlook>.filled_by(web.routes.size, id => {
@@ -159,6 +169,10 @@ test "on larger webs, routes and needs agree with a plain model" (seed: Int) {
 
 test "with several solvers, routes and needs agree with a plain model" (seed: Int) {
   for size in [5, 10, 40] { check_needs(sketches.contested(seed, size)) }
+}
+
+test "after withdrawals, routes and needs agree with a plain model" (seed: Int) {
+  for size in [5, 10, 40] { check_needs(sketches.pruned(seed, size)) }
 }
 
 test "grown webs are often large and open, with every kind of route" {

@@ -36,12 +36,16 @@ pub type Event =
   | retried
   | retried_solver(RetriedSolver)
   | enlisted(Allowance)
+  | withdrawn(Withdrawn)
 
 pub data Failed { goal: Statement, reason: Text, solver: SolverName = default_solver }
 pub data RetriedSolver { solver: SolverName }
 
 // Routes that were given by hand have no solver.
 pub data Proposed { goal: Statement, routes: List<Proposal>, solver: SolverName? = none }
+
+// With no steps, it's the goal's direct proof that's taken back.
+pub data Withdrawn { goal: Statement, steps: List<Statement> }
 
 pub Event is Json {
   tag = :member("event")
@@ -51,8 +55,25 @@ pub Event is Json {
 // Goals and routes are never removed, so they're known by their positions.
 pub data Goal { statement: Statement, routes: List<Size> = [], failures: List<Failure> = [] }
 pub data Failure { solver: SolverName, reason: Text }
-pub data Route { goal: Size, steps: List<Size>, note: Text, solver: SolverName? }
 pub const theorem = 0
+
+// A route that's withdrawn keeps its position, but its goal no longer lists it.
+pub data Route {
+  goal: Size,
+  steps: List<Size>,
+  note: Text,
+  solver: SolverName?,
+  is_withdrawn: Bool = false,
+}
+
+// A goal and some steps, sorted and without repeats.
+type RouteKey = (Size, List<Size>)
+
+fn route_key(goal: Size, steps: [Size]) -> RouteKey {
+  var sorted_steps = steps.sorted()
+  sorted_steps.dedup()
+  (goal, sorted_steps)
+}
 
 pub type Web {
   // What a solver is allowed unless `enlist` says otherwise.
@@ -62,23 +83,28 @@ pub type Web {
   pub readonly goals: List<Goal>,
   pub readonly routes: List<Route> = [],
   ids: Map<Text, Size>,
-  // Each route's goal and sorted steps.
-  route_keys: Set<(Size, List<Size>)> = Set(),
+  // The routes that aren't withdrawn.
+  route_ids: Map<RouteKey, Size> = Map(),
 }
   claim @goals.size > theorem
   claim every statement, goal in @ids { goal < @goals.size and @goals[goal].statement == statement }
   claim every id, goal in @goals { @ids.get(goal.statement) == id }
   claim every id, route in @routes {
-    route.goal < @goals.size and @goals[route.goal].routes.has(id)
+    route.goal < @goals.size and (route.is_withdrawn or @goals[route.goal].routes.has(id))
   }
   claim every route in @routes {
     every step in route.steps { step < @goals.size }
   }
   claim every at, goal in @goals {
-    every id in goal.routes { id < @routes.size and @routes[id].goal == at }
+    every id in goal.routes {
+      id < @routes.size and @routes[id].goal == at and not @routes[id].is_withdrawn
+    }
   }
-  claim every key in @route_keys {
-    any route in @routes { route.goal == key.0 and has_same_steps(route.steps, key.1) }
+  claim every key, id in @route_ids {
+    id < @routes.size
+      and not @routes[id].is_withdrawn
+      and @routes[id].goal == key.0
+      and has_same_steps(@routes[id].steps, key.1)
   }
 
 spec fn has_same_steps(some_steps: [Size], others: [Size]) -> Bool {
@@ -89,6 +115,18 @@ pub data UnknownGoal { statement: Statement }
 
 pub UnknownGoal is Shown {
   fn text(self) -> LogLine { "there's no claim {@statement}" }
+}
+
+pub data UnknownRoute { statement: Statement, is_direct: Bool }
+
+pub UnknownRoute is Shown {
+  fn text(self) -> LogLine {
+    if @is_direct {
+      "the claim {@statement} has no direct proof"
+    } else {
+      "the claim {@statement} has no route with just those steps"
+    }
+  }
 }
 
 pub data UnknownSolver { name: SolverName }
@@ -169,17 +207,30 @@ pub fn Web.has_attempts_left(self, goal: Size) -> Bool { @turn(goal) is not none
 // A route that assumes its own goal can never be of use, whatever else is proved.
 pub fn Proposal.assumes(self, statement: Str) -> Bool { @steps.any(step => step == statement) }
 
-// The route has the steps that were proposed, and no others. One that lost a step would prove too
-// much, and one that gained a step too little.
-spec fn is_as_proposed(goals: [Goal], route: Route, goal: Str, proposal: Proposal) -> Bool {
-  route.goal < goals.size
+// The route stands, and has these steps and no others. One that lost a step would prove too much,
+// and one that gained a step too little.
+spec fn is_route_of(goals: [Goal], route: Route, goal: Str, steps: [Statement]) -> Bool {
+  not route.is_withdrawn
+    and route.goal < goals.size
     and goals[route.goal].statement == goal
-    and every step in route.steps {
-      step < goals.size and proposal.steps.has(goals[step].statement)
-    }
-    and every statement in proposal.steps {
+    and every step in route.steps { step < goals.size and steps.has(goals[step].statement) }
+    and every statement in steps {
       any step in route.steps { step < goals.size and goals[step].statement == statement }
     }
+}
+
+spec fn is_as_proposed(goals: [Goal], route: Route, goal: Str, proposal: Proposal) -> Bool {
+  is_route_of(goals, route, goal, proposal.steps)
+}
+
+// The route that was named is withdrawn, and every other is just as it was.
+spec fn only_withdraws(goals: [Goal], before: [Route], after: [Route], named: Withdrawn) -> Bool {
+  after.size == before.size and every id, route in before {
+    after[id] == Route {
+      ..route,
+      is_withdrawn: route.is_withdrawn or is_route_of(goals, route, named.goal, named.steps),
+    }
+  }
 }
 
 // The goals that there were keep their statements and their failures, and new ones have none.
@@ -200,10 +251,18 @@ pub fn Web.apply(edit self, event: Event) {
       and any goal in old @goals { goal.statement == failed.goal }
     :retried_solver(retried) => is_listed(old @allowances, retried.solver)
     :retried | :enlisted(_) => true
+    :withdrawn(named) => any route in old @routes {
+      is_route_of(old @goals, route, named.goal, named.steps)
+    }
   }
 
   claim if fails { identical(self, old self) }
-  claim @usual_attempts == old @usual_attempts and (old @routes).is_prefix_of(@routes)
+  claim @usual_attempts == old @usual_attempts
+  claim if event is :withdrawn(named) {
+    only_withdraws(old @goals, old @routes, @routes, named)
+  } else {
+    (old @routes).is_prefix_of(@routes)
+  }
 
   // A new solver goes at the end. One that's listed keeps its place, and the others are left alone.
   claim @allowances == match event {
@@ -280,7 +339,17 @@ pub fn Web.apply(edit self, event: Event) {
       }
     }
     :enlisted(given) => @enlist(given)
+    :withdrawn(named) => @withdraw(named)
   }
+}
+
+fn Web.withdraw(edit self, named: Withdrawn) {
+  goal = @find(named.goal)
+  unknown = UnknownRoute { statement: named.goal, is_direct: named.steps.is_empty() }
+  steps = named.steps.map(statement => @ids.get(statement) else fail unknown)
+  id = @route_ids.swap_remove(route_key(goal, steps)) else fail unknown
+  @routes[id].is_withdrawn = true
+  @goals[goal].routes.retain(other => other != id)
 }
 
 fn Web.enlist(edit self, given: Allowance) {
@@ -317,17 +386,18 @@ fn Web.add_route(edit self, goal: Size, proposal: Proposal, solver: SolverName?)
   }
 
   route = Route { goal, steps: steps.keys(), note: proposal.note, solver }
-  sorted_steps = route.steps.sorted()
-  prove has_same_steps(route.steps, sorted_steps)
+  key = route_key(goal, route.steps)
+  prove has_same_steps(route.steps, key.1)
   prove is_as_proposed(@goals, route, @goals[goal].statement, proposal)
   prove every known in @routes {
-    if known.goal == goal and has_same_steps(known.steps, sorted_steps) {
+    if not known.is_withdrawn and known.goal == goal and has_same_steps(known.steps, key.1) {
       is_as_proposed(@goals, known, @goals[goal].statement, proposal)
     }
   }
 
-  if not @route_keys.add((goal, sorted_steps)) { return }
+  if @route_ids.has(key) { return }
 
+  @route_ids[key] = @routes.size
   @goals[goal].routes.push(@routes.size)
   @routes.push(route)
   prove is_as_proposed(@goals, @routes[@routes.size - 1], @goals[goal].statement, proposal)

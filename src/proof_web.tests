@@ -1,4 +1,4 @@
-import ./sketches { enlistment, failure, names, route, sketch }
+import ./sketches { enlistment, failure, names, route, sketch, withdrawal }
 
 test is_statement {
   "∀ n. n + 0 = n" => true
@@ -90,4 +90,35 @@ test "a retry of one solver forgets its failures at every goal, and nobody else'
   expect web == sketch("T < A, T? by slow", solvers)
   web.apply(:retried)
   expect web == sketch("T < A", solvers)
+}
+
+// The theorem's routes, in their order.
+fn routes_after(text: Str) -> Text {
+  web = sketch(text)
+  web.goals[theorem].routes.map(id => "({names(web, web.routes[id].steps)})").join("")
+}
+
+test routes_after {
+  "T < A B, T < A, T!, -T < B A B"       => "(A)()"
+  "T < A B, T < A, T!, -T < A"           => "(A B)()"
+  "T < A B, T < A, T!, -T!"              => "(A B)(A)"
+  "T < A by fast, T < A by slow, -T < A" => ""
+  "T < A B, T < C, -T < A B, T < B A"    => "(C)(B A)"
+  "T < A B, T < C, C < A B, -C < A B"    => "(A B)(C)"
+}
+
+test "only a route that stands can be withdrawn, and only by just its own steps" {
+  var web = sketch("T < A B, T < C, T!, A!, -T < C, -T!")
+  before = copy web
+  steps: List<Str> = each([], ["A"], ["C"], ["A", "B", "C"], ["A", "B", "X"], ["X"], ["T"])
+  expect web.apply(withdrawal("T", steps)) fails UnknownRoute { statement: "T", .. }
+  expect web.apply(withdrawal("X", steps)) fails UnknownGoal { statement: "X" }
+  expect web == before
+}
+
+test "a withdrawn route's steps keep their proofs, routes and failures" {
+  text = "T < A B, T?, A!, B < C, B?"
+  (before, after) = (sketch(text), sketch("{text}, -T < A B"))
+  expect after.goals[1..] == before.goals[1..] and after.routes[1..] == before.routes[1..]
+  expect after.goals[theorem].failures == before.goals[theorem].failures
 }

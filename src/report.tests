@@ -122,7 +122,7 @@ test "an outline is made of the web's routes, and cites only what's above" (stro
     goal = web.find(sketches.statement(pair[0].cut(' ').1 else ""))
     cited = pair[1].replace(",", "").words().filter_map(word => word.to_int())
     steps = cited.map(number => shown[number - 1])
-    expect web.routes.any(route => route.goal == goal and route.steps == steps)
+    expect sketches.standing_routes(web).any(route => route.goal == goal and route.steps == steps)
     shown.push(goal)
   }
 

@@ -2,7 +2,7 @@
 import random
 import ./proof_web {
   Allowance, AttemptsOrZero, Event, Failed, Proposal, Proposed, RetriedSolver, SolverName,
-  Statement, Web, default_solver,
+  Statement, Web, Withdrawn, default_solver,
 }
 
 pub fn route(goal: Str, steps: [Str], solver: Str? = none) -> Event {
@@ -18,6 +18,10 @@ pub fn failure(goal: Str, solver: Str = default_solver) -> Event {
   :failed(Failed { goal: statement(goal), reason: "it gave up", solver: solver_name(solver) })
 }
 
+pub fn withdrawal(goal: Str, steps: [Str]) -> Event {
+  :withdrawn(Withdrawn { goal: statement(goal), steps: steps.map(step => statement(step)) })
+}
+
 pub fn enlistment(solver: Str, attempts: AttemptsOrZero) -> Event {
   :enlisted(Allowance { solver: solver_name(solver), attempts })
 }
@@ -27,13 +31,16 @@ pub fn solver_name(text: Str) -> SolverName { SolverName.of(text) else panic("no
 
 // Makes a web for the theorem T, in which each solver gets two attempts at a goal. Between the
 // commas, "A < B C" is a route to A, "A!" proves it, "A?" is one failed attempt at it and "A??" is
-// two. Any of those may end in the name of its solver, as "A? by fast" does.
+// two. Any of those may end in the name of its solver, as "A? by fast" does. "-A < B C" and "-A!"
+// take that route and that proof back.
 pub fn sketch(text: Str, solvers: [SolverName] = [default_solver]) -> Web {
   var web = Web.new("T", 2, solvers)
   for entry in text.split(',') {
     (item, solver) = entry.cut_text(" by ")
     (goal, steps) = item.trim().cut_text(" < ")
-    if steps is some(names) {
+    if goal.strip_prefix("-") is some(name) {
+      web.apply(withdrawal(name.trim_suffix("!"), (steps else "").words().list()))
+    } else if steps is some(names) {
       web.apply(route(goal, names.words().list(), solver))
     } else if goal.strip_suffix("!") is some(name) {
       web.apply(route(name, [], solver))
@@ -61,6 +68,7 @@ pub type Stroke =
   | proof(Name)
   | fail_once(Name)
   | use_up(Name)
+  | withdraw(place: u8)
 
 // Makes a web from generated strokes. Each is about a goal that the web has by then.
 pub fn drawn(strokes: [Stroke]) -> Web {
@@ -72,10 +80,25 @@ pub fn drawn(strokes: [Stroke]) -> Web {
       :proof(goal) => web.apply(route(known(web, goal), []))
       :fail_once(goal) => web.apply(failure(known(web, goal)))
       :use_up(goal) => for _ in 0..2 { web.apply(failure(known(web, goal))) }
+      :withdraw(place) => {
+        routes = standing_routes(web)
+        if not routes.is_empty() {
+          web.apply(withdrawal_of(web, routes[Int(place) % routes.size]))
+        }
+      }
     }
   }
 
   web
+}
+
+pub fn standing_routes(web: Web) -> List<proof_web.Route> {
+  web.routes.filter(each => not each.is_withdrawn)
+}
+
+pub fn withdrawal_of(web: Web, taken: proof_web.Route) -> Event {
+  steps = taken.steps.map(step => web.goals[step].statement)
+  :withdrawn(Withdrawn { goal: web.goals[taken.goal].statement, steps })
 }
 
 fn known(web: Web, name: Name) -> Text { web.goals[Int(name) % web.goals.size].statement }
@@ -126,6 +149,16 @@ pub fn contested(seed: Int, max_goals: Size) -> Web {
   web
 }
 
+// Makes a grown web from which some proofs and routes have been withdrawn.
+pub fn pruned(seed: Int, max_goals: Size) -> Web {
+  var rng = random.new(~seed), web = grown(seed, max_goals)
+  for each in copy web.routes {
+    if rng.below(5) == 0 { web.apply(withdrawal_of(web, each)) }
+  }
+
+  web
+}
+
 // Returns the goals that follow from the assumed ones without any of the banned ones. Unlike
 // `follows`, this is quick enough for a grown web.
 pub fn consequences(web: Web, assumed: [Size], banned: [Size] = []) -> Set<Size> {
@@ -133,6 +166,7 @@ pub fn consequences(web: Web, assumed: [Size], banned: [Size] = []) -> Set<Size>
   loop {
     count = found.size
     for each in web.routes {
+      if each.is_withdrawn { continue }
       if not banned.has(each.goal) and each.steps.all(step => found.has(step)) {
         found.add(each.goal)
       }
@@ -147,7 +181,9 @@ pub fn consequences(web: Web, assumed: [Size], banned: [Size] = []) -> Set<Size>
 pub fn follows(web: Web, goal: Size, assumed: [Size], above: [Size] = []) -> Bool {
   if above.has(goal) { return false }
   assumed.has(goal) or web.routes.any(each => {
-    each.goal == goal and each.steps.all(step => follows(web, step, assumed, above + [goal]))
+    not each.is_withdrawn
+      and each.goal == goal
+      and each.steps.all(step => follows(web, step, assumed, above + [goal]))
   })
 }
 
