@@ -75,6 +75,18 @@ test "any event reads back as it was recorded" (routes: List<proof_web.Proposal>
   expect open("w").web == journal.web and open("w").line_count == 5
 }
 
+test "any route's withdrawal reads back as it was recorded" (steps: List<Statement>) {
+  var journal = started()
+  if steps.has("A") { return }
+  journal.record(:proposed(proof_web.Proposed {
+    goal: "A",
+    routes: [proof_web.Proposal { steps }],
+  }))
+
+  journal.record(:withdrawn(proof_web.Withdrawn { goal: "A", steps: steps.reversed() + steps }))
+  expect open("w").web == journal.web and journal.web.goals[1].routes.is_empty()
+}
+
 test "damage before the last line is reported, and nothing is dropped" {
   var journal = started()
   journal.record(failure("A"))

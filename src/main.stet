@@ -7,7 +7,7 @@ import ./locks
 import ./needs { Needs, Verdict, is_verdict_on }
 import ./proof_web {
   Allowance, Attempts, AttemptsOrZero, Proposal, Proposed, RetriedSolver, SolverName, Statement,
-  Web, default_solver,
+  UnknownGoal, UnknownRoute, Web, Withdrawn, default_solver,
 }
 import ./report
 import ./solver { Solver }
@@ -19,6 +19,8 @@ type Command =
   // add a solver, or change its allowance
   | enlist(folder: cli.File, name: cli.AnyText, Enlist)
   | route(folder: cli.File, statement: Statement, steps: Steps, Route)  // add a route to a claim
+  // take back a claim's route, or with no steps its direct proof
+  | withdraw(folder: cli.File, statement: cli.AnyText, steps: List<cli.AnyText>)
   // run a solver on open claims
   | work(folder: cli.File, arguments: List<Text>, Work)
   | report(folder: cli.File)        // print the argument, or what blocks it
@@ -118,6 +120,17 @@ fn add_route(folder: Path, goal: Statement, proposal: Proposal) -> u8 {
   0
 }
 
+// Text that can't be a claim is refused here and not by cli, so that the message names the claim.
+fn withdraw(folder: Path, claim_text: Str, step_texts: [Text]) {
+  var shared_web = journal.open(folder)
+  goal = Statement.of(claim_text) else fail UnknownGoal { statement: claim_text }
+  steps = step_texts.map(text => {
+    Statement.of(text) else fail UnknownRoute { statement: goal, is_direct: false }
+  })
+
+  shared_web.record(:withdrawn(Withdrawn { goal, steps }))
+}
+
 fn retry(folder: Path, name: SolverName?) {
   var shared_web = journal.open(folder)
   shared_web.record(
@@ -166,6 +179,8 @@ fn run(command: Command) -> u8 {
     :route(folder, goal, steps, options) => {
       return add_route(folder.path(), goal, Proposal { steps, note: options.note })
     }
+    :withdraw(folder, goal, steps) =>
+      withdraw(folder.path(), goal.text(), steps.map(step => step.text()))
     :work(folder, arguments, options) => {
       name = parse_name(options.name?.text() else default_solver)
       time_limit = options.timeout else forever

@@ -100,6 +100,65 @@ test "a bad, repeated or unlisted solver is refused by name, and changes nothing
   })
 }
 
+test "a person takes back a mistyped route" {
+  with_theorem(() => {
+    expect run_command("route w T -- A '-x < 0' Bb") == CommandResult {}
+    expect run_command("route w A C") == CommandResult {}
+    expect run_command(each("withdraw w T Bb A '-x < 0' A", "withdraw w -- T '-x < 0' A Bb"))
+      == CommandResult {}
+    expect run_command("report w").stdout == "Open: T\n\n1. [ready] T\n"
+
+    expect run_command("route w T A") == CommandResult {}
+    expect run_command("report w").stdout
+      == "Open: T\n\n1. [ready] C\n2. [waiting] A\n   A route needs 1\n"
+        + "3. [waiting] T\n   A route needs 2\n"
+  })
+}
+
+// A direct proof of T, as a line of the journal.
+const proof_line = `d7384562 {"event":"proposed","goal":"T","routes":[{"steps":[]}]}` + "\n"
+
+// As with_theorem, but T has a route by A and B, and a direct proof.
+fn with_proof(scene: fn()) {
+  with_theorem(() => {
+    expect run_command("route w T A B") == CommandResult {}
+    main_host().run_function(() => io.append_lines("w/journal", proof_line))
+    scene()
+  })
+}
+
+test "withdrawing what isn't there is refused with the claim's name, and changes nothing" {
+  no_route = "the claim T has no route with just those steps"
+  (operands, message) = each(
+    ("X", "there's no claim X"),
+    ("X A B", "there's no claim X"),
+    ("'T '", `there's no claim "T "`),
+    ("A", "the claim A has no direct proof"),
+    ("T A", no_route),
+    ("T A B X", no_route),
+    ("T A B T", no_route),
+    ("T A 'B '", no_route),
+    ("T ''", no_route),
+    ("T --note", no_route),
+  )
+  with_proof(() => {
+    before = read_file("w/journal")
+    expect run_command("withdraw w {operands}") == refusal(message)
+    expect read_file("w/journal") == before
+  })
+}
+
+test "a withdrawal and another command at once act as if one ran after the other" {
+  second = each("withdraw w T", "withdraw w T A B", "route w T B A", "report w")
+  with_proof(() => {
+    check_concurrent(each("withdraw w T", "withdraw w T B A"), second, reads: ["report w"])
+  })
+}
+
+test "whatever fails, a withdrawal is made whole or not at all, and lasts if it succeeded" {
+  with_proof(() => check_all_or_nothing("withdraw w T", reads: ["report w"]))
+}
+
 table Concurrent | arguments: Str {
   init           | "init x U"
   route          | "route w T A B"
@@ -126,10 +185,7 @@ test "whatever fails, a change is made whole or not at all" {
 test "a proof that was reported outlasts a power cut, though its writer died before syncing it" {
   command = each("report w", "work w --solver solver")
   with_theorem(() => {
-    main_host().run_function(() => {
-      io.open_to_write("w/journal")
-        .add(`d7384562 {"event":"proposed","goal":"T","routes":[{"steps":[]}]}` + "\n")
-    })
+    main_host().run_function(() => { io.open_to_write("w/journal").add(proof_line) })
 
     expect run_command(command).exit_code == 0
     power_loss()
@@ -143,11 +199,7 @@ test "a proof that was reported outlasts a power cut, though nobody had synced t
     // `init` was killed just after it named the journal, and a worker just after it added a line.
     main_host().run_function(() => {
       io.make_folders("x")
-      io.open_to_write("x/journal", durable: false).add(
-        io.read_text("w/journal")
-          + `d7384562 {"event":"proposed","goal":"T","routes":[{"steps":[]}]}`
-          + "\n"
-      )
+      io.open_to_write("x/journal", durable: false).add(io.read_text("w/journal") + proof_line)
     })
 
     expect run_command(command).exit_code == 0

@@ -111,7 +111,7 @@ spec fn has_same_steps(some_steps: [Size], others: [Size]) -> Bool {
   (every step in some_steps { others.has(step) }) and every step in others { some_steps.has(step) }
 }
 
-pub data UnknownGoal { statement: Statement }
+pub data UnknownGoal { statement: Text }
 
 pub UnknownGoal is Shown {
   fn text(self) -> LogLine { "there's no claim {@statement}" }
