@@ -1,3 +1,6 @@
+import ./needs { Needs }
+import ./protocol
+import ./report
 import ./sketches { enlistment, failure, names, route, sketch, withdrawal }
 
 test is_statement {
@@ -121,4 +124,63 @@ test "a withdrawn route's steps keep their proofs, routes and failures" {
   (before, after) = (sketch(text), sketch("{text}, -T < A B"))
   expect after.goals[1..] == before.goals[1..] and after.routes[1..] == before.routes[1..]
   expect after.goals[theorem].failures == before.goals[theorem].failures
+}
+
+// The ticket's rule on a plain list, from which a withdrawn route is simply deleted.
+data Given { goal: Statement, steps: Set<Statement>, note: Text }
+
+type Step = b | c
+type Move { is_withdrawal: Bool, is_at_theorem: Bool, steps: [Step?; 2] }
+
+test "routes come and go as in a plain list" (moves: List<Move>) {
+  var web = sketch("T < A, -T < A"), model = List<Given>()
+  for at, move in moves {
+    goal: Statement = if move.is_at_theorem { "T" } else { "A" }
+    steps = move.steps.filter_map(step => step.map(found => Statement(found.name)))
+    place = model.find_where(given => given.goal == goal and given.steps == Set.of(steps))
+    if not move.is_withdrawal {
+      web.apply(:proposed(Proposed { goal, routes: [Proposal { steps, note: "{at}" }] }))
+      if place is none {
+        model.push(Given { goal, steps: Set.of(steps), note: "{at}" })
+      }
+    } else if place is some(found) {
+      web.apply(:withdrawn(Withdrawn { goal, steps }))
+      _ = model.remove(found)
+    } else {
+      expect web.apply(:withdrawn(Withdrawn { goal, steps })) fails UnknownRoute { .. }
+    }
+
+    expect model == sketches.standing_routes(web).map(each => Given {
+      goal: web.goals[each.goal].statement,
+      steps: Set.of(each.steps.map(step => web.goals[step].statement)),
+      note: each.note,
+    })
+  }
+}
+
+// The same goals and failures, in a web that was never given the routes that were withdrawn.
+fn Web.without_withdrawn(self) -> Web {
+  goals = @goals.map(goal => Goal { ..goal, routes: [] })
+  var web = Web { ..self, goals, routes: [], route_ids: Map() }
+  for each in sketches.standing_routes(self) {
+    steps = each.steps.map(step => @goals[step].statement)
+    web.add_route(each.goal, Proposal { steps, note: each.note }, each.solver)
+  }
+
+  web
+}
+
+// The report, and the input that a solver would get for each goal.
+fn Web.shown(self) -> List<Text> {
+  questions = sketches.all_goals(self).map(goal => protocol.question(self, goal, default_solver))
+  [report.text(self, Needs.of(self), [])] + questions
+}
+
+test "reports and solvers' inputs are as if what was withdrawn had never been given" (
+  seed: Int,
+  strokes: List<sketches.Stroke>,
+) {
+  for web in [sketches.drawn(strokes), sketches.pruned(seed, 10), sketches.pruned(seed, 40)] {
+    expect web.shown() == web.without_withdrawn().shown()
+  }
 }

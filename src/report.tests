@@ -111,6 +111,15 @@ test "an outline credits whoever first gave each proof or route, but not a perso
     """
 }
 
+test "an outline shows the route that's left, and credits what's given again as new" {
+  solvers: List<proof_web.SolverName> = ["fast", "slow"]
+  text = "T < A by fast, T! by slow, A! by fast, -T!"
+  expect report_on(sketch(text, solvers))
+    == "Proved: T\n\n1. A\n   Directly, by fast\n2. T\n   From 1, by fast\n"
+  expect report_on(sketch("{text}, -A!, A! by slow, -T < A, T < A", solvers))
+    == "Proved: T\n\n1. A\n   Directly, by slow\n2. T\n   From 1\n"
+}
+
 test "an outline is made of the web's routes, and cites only what's above" (strokes: List<Stroke>) {
   web = drawn(strokes)
   report = report_on(web)
