@@ -82,6 +82,8 @@ pub type Web {
   pub readonly allowances: List<Allowance>,
   pub readonly goals: List<Goal>,
   pub readonly routes: List<Route> = [],
+  // The routes that have been withdrawn, in that order.
+  pub readonly withdrawals: List<Size> = [],
   ids: Map<Text, Size>,
   // The routes that aren't withdrawn.
   route_ids: Map<RouteKey, Size> = Map(),
@@ -349,6 +351,7 @@ fn Web.withdraw(edit self, named: Withdrawn) {
   steps = named.steps.map(statement => @ids.get(statement) else fail unknown)
   id = @route_ids.swap_remove(route_key(goal, steps)) else fail unknown
   @routes[id].is_withdrawn = true
+  @withdrawals.push(id)
   @goals[goal].routes.retain(other => other != id)
 }
 

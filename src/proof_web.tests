@@ -161,7 +161,7 @@ test "routes come and go as in a plain list" (moves: List<Move>) {
 // The same goals and failures, in a web that was never given the routes that were withdrawn.
 fn Web.without_withdrawn(self) -> Web {
   goals = @goals.map(goal => Goal { ..goal, routes: [] })
-  var web = Web { ..self, goals, routes: [], route_ids: Map() }
+  var web = Web { ..self, goals, routes: [], withdrawals: [], route_ids: Map() }
   for each in sketches.standing_routes(self) {
     steps = each.steps.map(step => @goals[step].statement)
     web.add_route(each.goal, Proposal { steps, note: each.note }, each.solver)

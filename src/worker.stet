@@ -151,7 +151,7 @@ fn Worker.attempt(edit self, solver: Solver, lock: Lock) {
     }
   }
 
-  claim before Worker.count_failure(worker, failed, _) {
+  claim before Worker.count_failure(worker, failed, _, _) {
     worker.name == old @name
       and failed == lock.goal
       and Worker.conclude(goal: failed) returned some(_)
@@ -163,6 +163,7 @@ fn Worker.attempt(edit self, solver: Solver, lock: Lock) {
 
   @say("trying", lock.goal)
   question = protocol.question(@journal.web, lock.goal, @name)
+  withdrawals_seen = @journal.web.withdrawals.size
 
   // Whichever of the two ends first cancels the other.
   var outcome = Outcome.interrupted
@@ -174,7 +175,7 @@ fn Worker.attempt(edit self, solver: Solver, lock: Lock) {
 
   // An answer that has come is worth keeping, even if the worker has just been told to stop.
   failure = tasks.uncanceled(forever, () => @conclude(lock.goal, outcome))
-  if failure is some(reason) { @count_failure(lock.goal, reason) }
+  if failure is some(reason) { @count_failure(lock.goal, reason, withdrawals_seen) }
 }
 
 spec fn was_canceled() -> Bool {
@@ -244,7 +245,17 @@ fn Worker.record_routes(edit self, goal: Size, routes: [Proposal]) {
   @journal.record(:proposed(proposed))
 }
 
-fn Worker.count_failure(edit self, goal: Size, reason: Str) {
+// Whether the goal is a step of a route that was withdrawn after the first `seen` withdrawals, and
+// no open route needs it.
+fn Worker.was_called_off(edit self, goal: Size, seen: Size) -> Bool {
+  @journal.refresh()
+  web = @journal.web
+  if not web.withdrawals[seen..].any(id => web.routes[id].steps.has(goal)) { return false }
+  @catch_up()
+  not @needs.is_needed[goal]
+}
+
+fn Worker.count_failure(edit self, goal: Size, reason: Str, withdrawals_seen: Size) {
   claim before Journal.record(_, event) {
     event is :failed(failed)
       and failed.goal == (old @journal.web.goals)[goal].statement
@@ -253,6 +264,12 @@ fn Worker.count_failure(edit self, goal: Size, reason: Str) {
 
   if not outlives_solver() {
     @say("interrupted", goal)
+    return
+  }
+
+  // The solver may have ended before it could be stopped.
+  if tasks.uncanceled(forever, () => @was_called_off(goal, withdrawals_seen)) {
+    @say("no longer needed", goal)
     return
   }
 

@@ -620,3 +620,76 @@ test "workers prove the theorem just if their solvers know enough between them" 
     }
   })
 }
+
+fn withdraw(operands: Str) {
+  expect run_command("withdraw w {operands}") == CommandResult {}
+}
+
+test "withdrawing a route stops the work that only it needed, and that isn't a failure" {
+  with_theorem(() => {
+    for route in ["T S A B", "T S", "B C"] { expect run_command("route w {route}").exit_code == 0 }
+    workers = start_in_turn(["S,5,proved", "A,60,proved", "C,60,proved"])
+    withdraw("T A B S")
+    wait(1s)
+    expect workers.map(worker => worker.stderr())
+      == ["S: trying\n", "A: trying\nA: no longer needed\n", "C: trying\nC: no longer needed\n"]
+
+    expect run_command("route w T A C").exit_code == 0
+    expect not report().contains("failed")
+    expect workers.all(worker => worker.wait_for_exit(9s) == 0)
+  })
+}
+
+test "a worker that's running takes up a goal whose proof is withdrawn" {
+  with_theorem(() => {
+    expect run_command("route w T A B").exit_code == 0
+    workers = start_in_turn(["'A,0,proved wrong' B,5,proved", "'A,0,proved right'"])
+    withdraw("A")
+    expect workers.all(worker => worker.wait_for_exit(9s) == 0) and asked() == "A B A"
+    expect workers.all(worker => worker.stdout().contains("1. A\n   Directly: right\n"))
+  })
+}
+
+test "a failure that comes after its route was withdrawn counts only if its goal is still needed" {
+  (other_route, is_counted) = each(("B", false), ("A B C", true))
+  answer = each("gave-up", "exit")
+  with_theorem(() => {
+    for steps in ["A", other_route] { expect run_command("route w T {steps}").exit_code == 0 }
+    worker = start_in_turn(["A,1,{answer} B,60,proved C,60,proved"])[0]
+
+    // So the solver ends before its worker can stop it.
+    worker.signal(:stop)
+    withdraw("T A")
+    wait(2s)
+    worker.signal(:cont)
+    wait(1s)
+    expect run_command("route w T A").exit_code == 0
+    expect report().contains("1 attempt failed") == is_counted
+  })
+}
+
+test "a failure isn't counted if its route is withdrawn while the claim still shows as running" {
+  delay_ms = each(950, 1000, 1050, 1200)
+  with_theorem(() => {
+    expect run_command("route w T A").exit_code == 0
+    worker = start_worker("A,1,gave-up T,0,proved")
+    wait(1ms * delay_ms)
+    withdraw("T A")
+    expect worker.wait_for_exit(5s) == 0
+    expect worker.stderr() == "A: trying\nA: no longer needed\nT: trying\nT: proved\n"
+  })
+}
+
+test "a failure isn't excused by the withdrawal of another route, or by one before the attempt" {
+  with_folder("--attempts 1", () => {
+    for route in ["T A B", "T C"] { expect run_command("route w {route}").exit_code == 0 }
+    withdraw("T A B")
+    expect run_command("route w T A B").exit_code == 0
+    workers = start_in_turn(["C,60,proved", "A,2,gave-up", "B,2,gave-up"])
+    withdraw("T C")
+
+    // A's failure ends the route just before B's is counted.
+    expect workers.all(worker => worker.wait_for_exit(9s) == 1)
+    expect report().contains("[stuck] A") and report().contains("[stuck] B")
+  })
+}
