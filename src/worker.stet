@@ -112,6 +112,13 @@ fn Worker.catch_up(edit self) {
   claim if succeeds { @is_up_to_date() }
 
   @journal.refresh()
+  @plan()
+}
+
+fn Worker.plan(edit self) {
+  proved require @can_catch_up()
+  claim @is_up_to_date()
+
   if @planned_lines == @journal.line_count { return }
   @needs = Needs.of(@journal.web)
   @ready = agenda.ready_goals(@journal.web, @needs)
@@ -229,7 +236,9 @@ fn Worker.conclude(edit self, goal: Size, outcome: Outcome) -> Text? {
     }
     :answered(:routes(routes)) => {
       @record_routes(goal, routes)
-      @catch_up()
+
+      // This doesn't read on, or a route that has just been withdrawn would look like a failure.
+      @plan()
 
       // If this didn't count, a solver could repeat itself or go round in circles forever.
       if @ready.has(goal) { return "its routes were circular or already blocked" }

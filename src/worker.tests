@@ -693,3 +693,26 @@ test "a failure isn't excused by the withdrawal of another route, or by one befo
     expect report().contains("[stuck] A") and report().contains("[stuck] B")
   })
 }
+
+test "a solver's route can be withdrawn at any point in its worker's run, and costs no attempt" {
+  operation = each(1..=150)
+  with_theorem(() => {
+    Exec.register("solver", exec.Script { steps: [:read_to_end, :stdout("route\nstep A\nend\n")] })
+
+    // A is proved already, so one attempt at T is enough.
+    main_host().run_function(() => {
+      var shared_web = journal.open("w")
+      for event in [sketches.route("T", ["A", "B"]), sketches.route("A", [])] {
+        shared_web.record(event)
+      }
+
+      shared_web.record(sketches.withdrawal("T", ["A", "B"]))
+    })
+
+    (result, withdrawal) =
+      sim.pause_at_file_operation(operation, 2s, () => work(""), _ => run_command("withdraw w T A"))
+
+    if operation == 150 { expect withdrawal is none }  // So no operation was left out.
+    expect result.exit_code == 0 and not result.stderr.contains("failed")
+  })
+}
