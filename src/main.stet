@@ -122,6 +122,14 @@ fn add_route(folder: Path, goal: Statement, proposal: Proposal) -> u8 {
 
 // Text that can't be a claim is refused here and not by cli, so that the message names the claim.
 fn withdraw(folder: Path, claim_text: Str, step_texts: [Text]) {
+  claim if succeeds { journal.Journal.record returned _ }
+  claim before journal.Journal.record(_, event) {
+    event is :withdrawn(named)
+      and named.goal == claim_text
+      and named.steps.size == step_texts.size
+      and every at, step in named.steps { step == step_texts[at] }
+  }
+
   var shared_web = journal.open(folder)
   goal = Statement.of(claim_text) else fail UnknownGoal { statement: claim_text }
   steps = step_texts.map(text => {

@@ -165,6 +165,7 @@ pub fn Needs.verdict(self) -> Verdict {
 // Marks the unproved goals that viable routes lead to from the theorem.
 fn mark_needed(web: Web, proofs: [Basis?], outlooks: [Outlook]) -> List<Bool> {
   require proofs.size == web.goals.size, outlooks.size == web.routes.size
+  proved require every id, route in web.routes { not route.is_withdrawn or outlooks[id] is :dead }
   claim covers_open_routes(web, proofs, outlooks, result)
   claim every goal, needed in result { not needed or proofs[goal] is none }
   claim result[theorem] or proofs[theorem] is not none

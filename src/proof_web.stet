@@ -70,6 +70,9 @@ pub data Route {
 type RouteKey = (Size, List<Size>)
 
 fn route_key(goal: Size, steps: [Size]) -> RouteKey {
+  claim result.0 == goal and has_same_steps(steps, result.1)
+  claim result.1.strictly_sorted((a, b) => a < b)
+
   var sorted_steps = steps.sorted()
   sorted_steps.dedup()
   (goal, sorted_steps)
@@ -103,11 +106,25 @@ pub type Web {
     }
   }
   claim every key, id in @route_ids {
-    id < @routes.size
-      and not @routes[id].is_withdrawn
-      and @routes[id].goal == key.0
-      and has_same_steps(@routes[id].steps, key.1)
+    id < @routes.size and not @routes[id].is_withdrawn and is_key_of(key, @routes[id])
   }
+  claim every id, route in @routes {
+    route.is_withdrawn or any _, found in @route_ids { found == id }
+  }
+
+spec fn is_key_of(key: RouteKey, route: Route) -> Bool {
+  key.0 == route.goal
+    and has_same_steps(route.steps, key.1)
+    and key.1.strictly_sorted((a, b) => a < b)
+}
+
+proof fn route_has_one_key(route: Route, key: RouteKey, other: RouteKey) {
+  claim if is_key_of(key, route) and is_key_of(other, route) { key == other }
+
+  if is_key_of(key, route) and is_key_of(other, route) {
+    same_members_sorted(key.1, other.1, (a, b) => a < b)
+  }
+}
 
 spec fn has_same_steps(some_steps: [Size], others: [Size]) -> Bool {
   (every step in some_steps { others.has(step) }) and every step in others { some_steps.has(step) }
@@ -346,10 +363,30 @@ pub fn Web.apply(edit self, event: Event) {
 }
 
 fn Web.withdraw(edit self, named: Withdrawn) {
+  claim succeeds
+    == any route in old @routes { is_route_of(old @goals, route, named.goal, named.steps) }
+  claim if fails { identical(self, old self) }
+  claim only_withdraws(old @goals, old @routes, @routes, named)
+  claim @goals.size == (old @goals).size and only_adds_goals(old @goals, @goals)
+
   goal = @find(named.goal)
   unknown = UnknownRoute { statement: named.goal, is_direct: named.steps.is_empty() }
   steps = named.steps.map(statement => @ids.get(statement) else fail unknown)
-  id = @route_ids.swap_remove(route_key(goal, steps)) else fail unknown
+  key = route_key(goal, steps)
+  prove every route in @routes {
+    is_route_of(@goals, route, named.goal, named.steps)
+      == (not route.is_withdrawn and is_key_of(key, route))
+  }
+
+  prove every other, id in @route_ids { is_key_of(key, @routes[id]) == (other == key) } by {
+    route_has_one_key(@routes[id], key, other)
+  }
+
+  prove every id, route in @routes {
+    is_route_of(@goals, route, named.goal, named.steps) == (@route_ids.get(key) == id)
+  }
+
+  id = @route_ids.swap_remove(key) else fail unknown
   @routes[id].is_withdrawn = true
   @withdrawals.push(id)
   @goals[goal].routes.retain(other => other != id)

@@ -257,6 +257,10 @@ fn Worker.record_routes(edit self, goal: Size, routes: [Proposal]) {
 // Whether the goal is a step of a route that was withdrawn after the first `seen` withdrawals, and
 // no open route needs it.
 fn Worker.was_called_off(edit self, goal: Size, seen: Size) -> Bool {
+  proved require @can_catch_up()
+  claim @can_catch_up()
+  claim if succeeds and result { not goal_could_help(@journal.web, goal) }
+
   @journal.refresh()
   web = @journal.web
   if not web.withdrawals[seen..].any(id => web.routes[id].steps.has(goal)) { return false }
@@ -265,12 +269,16 @@ fn Worker.was_called_off(edit self, goal: Size, seen: Size) -> Bool {
 }
 
 fn Worker.count_failure(edit self, goal: Size, reason: Str, withdrawals_seen: Size) {
+  proved require @can_catch_up()
+  claim if succeeds { @can_catch_up() }
+  claim before Journal.record(_, _) { last Worker.was_called_off(goal: goal) returned false }
   claim before Journal.record(_, event) {
     event is :failed(failed)
       and failed.goal == (old @journal.web.goals)[goal].statement
       and failed.solver == old @name
   }
 
+  failed = Failed { goal: @journal.web.goals[goal].statement, reason, solver: @name }
   if not outlives_solver() {
     @say("interrupted", goal)
     return
@@ -287,7 +295,6 @@ fn Worker.count_failure(edit self, goal: Size, reason: Str, withdrawals_seen: Si
   line = @log_line("failed, because {reason}", goal).unquoted()
   if Stderr.write("{line}\n") is :failed(e) { fail CannotLog { reason: e } }
 
-  failed = Failed { goal: @journal.web.goals[goal].statement, reason, solver: @name }
   tasks.uncanceled(forever, () => @journal.record(:failed(failed)))
 }
 
