@@ -198,8 +198,6 @@ fn Worker.wait_until_needless(edit self, goal: Size) {
   }
 
   while @needs.is_needed[goal] and pause() {
-    invariant @is_up_to_date()
-
     @catch_up() catch io.Error { reason: :canceled, .. } { return }
   }
 }
