@@ -30,6 +30,7 @@ With `'1001 is prime'` you get the list of what blocks it.
 | `init FOLDER THEOREM [--attempts N] [--solvers NAME,NAME]` | Starts a folder. N of each solver's attempts at a claim may fail, or 3 by default |
 | `enlist FOLDER NAME [--attempts N]` | Adds a solver at the end of the list, or changes its allowance, even while workers run. N is as for `init` by default, and 0 sets the solver aside |
 | `route FOLDER CLAIM STEP... [--note TEXT]` | Adds a route by hand, even while workers run |
+| `withdraw FOLDER CLAIM [STEP...]` | Takes back the claim's route with just those steps, or with none its direct proof |
 | `work FOLDER --solver PROGRAM [--as NAME] [--no-wait] [--timeout 10m] [-- ARGUMENT...]` | Works until the theorem is proved or blocked, or with `--no-wait` until there's nothing to take. Start and kill as many as you like |
 | `report FOLDER` | Prints the outline, or each claim in the way: `ready`, `running`, `waiting` for its routes, or `stuck` |
 | `retry FOLDER [--as NAME]` | Forgets all failed attempts, or only that solver's |
@@ -63,6 +64,26 @@ worker,** so start one for each, or set the solver aside.
 Unless `default` is the only solver, a report says `[ready for NAME]`, and has a line for each
 solver's failures. An outline credits whoever first gave each proof or route, as in `Directly, by
 fast`, unless that was a person or `default`.
+
+## Taking something back
+    out/proofweb withdraw /tmp/hard 'a lemma'                         # its direct proof
+    out/proofweb withdraw /tmp/hard 'the theorem' 'a lemma' 'a tpyo'  # one of its routes
+
+The steps can be in any order, repeats are ignored, and it doesn't matter who gave the proof or the
+route. It works while workers run, and after the theorem is proved. If there's no such claim, route
+or direct proof, it exits with 2 and changes nothing.
+
+The claim stays proved if it still has a direct proof, or another route whose steps are all proved
+without relying on it. Otherwise it's unproved again, along with whatever was proved only through
+it. Workers stop their attempts at a withdrawn route's steps, unless another open route needs them,
+and those don't count as failed. The steps keep their own proofs, routes and failures, so a
+corrected route can use them. The claim keeps its failures too, so if it's out of attempts, add the
+corrected route first, or workers may find the theorem blocked and end.
+
+**Withdrawing isn't a ban.** A solver or a person may give the same proof or route again, and it
+then counts as new, with its new note and credit. So a faulty solver is best mended first, or set
+aside with `enlist FOLDER NAME --attempts 0`. That doesn't end an attempt that it has under way, so
+stop its workers too.
 
 ## Writing a solver
 Keep the program outside the shared folder, or a worker will refuse to run it.
@@ -101,9 +122,14 @@ Nothing checks the mathematics: each proof and route is taken on trust.
 
 **Proved,** for any web:
 - **The web is what was said.** A proposal adds its routes, each with just its own steps, and no
-  others. Only a route that has its own claim as a step is left out, and no event removes one or
-  changes who gave it. A failure counts once, against its own claim and solver alone, until a retry
-  of that solver or of all. Enlisting adds a solver at the end, or changes only its allowance.
+  others. Only a route that has its own claim as a step is left out, only a withdrawal removes one,
+  and no event changes who gave it. A failure counts once, against its own claim and solver alone,
+  until a retry of that solver or of all. Enlisting adds a solver at the end, or changes only its
+  allowance.
+- **A withdrawal takes back just what it names.** The web accepts one just when the claim has that
+  route or direct proof. Afterward it has none with those steps, and every other route and every
+  failure is as it was. What's withdrawn is part of no argument, makes no step needed and isn't
+  among its claim's routes. Below, a route means one that isn't withdrawn.
 - **Solvers keep to their turns.** A worker starts on a claim only if, in the web as last read, its
   solver is the first in the list with attempts left on it. It records its results under that
   solver's name.
@@ -140,6 +166,8 @@ The proofs stop at those calls, and at the web in memory. The rest is **only tes
   that every route that NOTES.md calls circular is found, that there's always a claim to try until
   the theorem is proved or blocked, and the order of work, with up to three solvers. On webs of up
   to six: that an outline cites only earlier lines.
+- On generated webs and events: that reports and solvers' inputs are as if what was withdrawn had
+  never been given, and that what's given again has its new note. By an example, its new credit.
 - By examples and generated events: reading names and options, a solver's `attempt` line and its
   answer, that the journal reads back as it was written, and the report's text after its first word.
 - With workers in simulation: that a solver is stopped when its watch ends and not before, that a
@@ -147,9 +175,11 @@ The proofs stop at those calls, and at the web in memory. The rest is **only tes
   solver's own failure, that a suspended worker keeps an answer that came in time, and that workers
   finish a proof whenever their solvers know enough between them and each has a worker. Also that an
   attempt outlasts a move of its turn, what a waiting worker says, and when `--no-wait` ends.
-- In simulation, with kills, power cuts and failing disks: that no recorded or reported result is
-  lost, and that a dead worker costs no attempt. A kill, a failed sync and a power cut all in a row
-  can lose results, so that's promised only on a disk that reports no errors.
+- In simulation and with real processes: that a withdrawal costs no attempt, even if a solver fails
+  just after it, and that workers take up a claim whose proof was withdrawn.
+- In simulation, with kills, power cuts and failing disks: that no recorded or reported result or
+  withdrawal is lost, and that a dead worker costs no attempt. A kill, a failed sync and a power cut
+  all in a row can lose results, so that's promised only on a disk that reports no errors.
 - With real processes, killed at random or with turns that keep moving: that no two solvers have one
   claim at once. Also that a solver's helpers end with it, and that one that outlives its worker
   keeps the claim locked. Network file systems weren't tried.
