@@ -120,57 +120,57 @@ It has a copy of the claim's lock as descriptor 3, which it should leave alone.
 ## How sure you can be
 Nothing checks the mathematics: each proof and route is taken on trust.
 
-**Proved,** for any web:
-- **The web is what was said.** A proposal adds its routes, each with just its own steps, and no
-  others. Only a route that has its own claim as a step is left out, only a withdrawal removes one,
-  and no event changes who gave it. A failure counts once, against its own claim and solver alone,
-  until a retry of that solver or of all. Enlisting adds a solver at the end, or changes only its
-  allowance.
-- **A withdrawal takes back just what it names.** The web accepts one just when the claim has that
-  route or direct proof. Afterward it has none with those steps, and every other route and every
-  failure is as it was. What's withdrawn is part of no argument, makes no step needed and isn't
-  among its claim's routes. Below, a route means one that isn't withdrawn.
-- **Solvers keep to their turns.** A worker starts on a claim only if, in the web as last read, its
-  solver is the first in the list with attempts left on it. It records its results under that
-  solver's name.
-- **An answer counts for its own claim.** A worker records a proof, routes or a failure only for the
-  claim that it has locked. A route that's read from a solver always has a step, so it can't pass
-  for a direct proof.
+**Proved,** for any web. Here a route means one that isn't withdrawn, and a direct proof is a route
+with no steps. A route is *open* if its claim is needed and it isn't called blocked or circular.
+- **The web is what was said.** Giving a route adds it, with just its own steps, unless the claim
+  already has it or is one of those steps. Only a withdrawal removes it, and who gave it never
+  changes. A failure counts once, against its own claim and solver alone, until a retry of that
+  solver or of all. Enlisting adds a solver at the end, or changes only its allowance.
+- **A withdrawal takes back just what it names.** It's accepted just when the claim has that route.
+  Afterward the claim has none with those steps, and every other route and every failure is as it
+  was. What's withdrawn is part of no argument, and makes no step needed.
 - **The verdict is right.** A claim counts as proved just when it has an argument with no circle. So
   if every route is valid, no false claim counts as proved. The theorem is blocked just when it
   couldn't be proved even if every attempt left to every solver succeeded. The report's first word
-  gives that verdict on the web that was read, and so does the exit code of `work` or `report`,
-  unless it's 2.
+  gives that verdict, and so does the exit code of `work` or `report`, unless it's 2.
 - **Useful work isn't dropped.** If an argument with no circle could still prove the theorem, then
   none of the routes that it has left to finish is called circular or blocked, and each claim that
-  it has left to prove counts as needed. One part of that is checked on every call instead: which
-  claims every way from the theorem passes through. If the graph library named a wrong one, the
-  program would panic.
-- **Only open routes count.** Every unproved step of an open route is needed. A needed claim is
-  unproved, and is the theorem or such a step.
-- **Workers act on that.** A worker's watch on its solver ends only when the claim isn't needed in
-  the web as last read, or the watch is canceled, or the journal can't be used. A worker doesn't
-  finish while the theorem is open, unless it's told to stop, meets an error or has `--no-wait`.
-  Given that a solver was interrupted or couldn't start, its worker records nothing. It records a
-  failure only after a pause in which it wasn't told to stop.
+  it has left to prove counts as needed. This relies on a library's list of the claims that every
+  way from the theorem passes through. That list is checked on every call, and a wrong entry would
+  make the program panic.
+- **Only open routes make a claim needed.** Every unproved step of an open route is needed. A needed
+  claim is unproved, and is the theorem or such a step.
+- **Solvers keep to their turns.** A worker starts on a claim only if its solver is the first in the
+  list with attempts left on it. What it records is for that claim, and under that solver's name.
+- **Workers don't quit early.** A worker calls off an attempt as needless only if the claim isn't
+  needed. It doesn't finish while the theorem is open, unless it's told to stop, meets an error or
+  has `--no-wait`.
+- **Interrupted work isn't a failure.** A worker records nothing for a solver that it finds was
+  interrupted or couldn't start. It records a failure only after a pause in which it wasn't told to
+  stop.
 - **An answer needs an exit.** A worker takes an answer only from a solver that it has seen exit,
-  and only if the exit code was 0.
-- **The calls that locks and crashes depend on are made.** A worker reads the journal again between
-  locking a claim and taking it, and starts its solver with a copy of the lock. Before it goes on,
-  it has seen the solver and its helpers end, or has called for them to be stopped. The journal is
-  synced before an event is added and after, and along with its name before a report is printed,
-  unless the file system can't sync.
+  and only if the exit code was 0. A solver's `route` always has a step, so it can't pass for a
+  direct proof.
+- **A solver isn't just left running.** It's started with a copy of its claim's lock. Before the
+  worker goes on, it has seen the solver and its helpers end, or has called for them to be stopped.
+- **Results are synced.** The journal, the folder's file of results, is synced before each addition
+  and after. It's also synced, with its name, before a report, unless the file system can't sync.
 
-The proofs stop at those calls, and at the web in memory. The rest is **only tested:**
+These rules are about the web as a command last read it, and say what a worker may do, not that it
+gets anything done. The rest is **only tested:**
+- With workers in simulation and with real processes: **that a worker really locks its claim, asks
+  its solver about that claim, records the answer, sees what others have recorded, and stops work
+  that's no longer needed.**
 - Against slow, plain models on generated webs of up to 40 claims, with up to five steps to a route:
-  that every route that NOTES.md calls circular is found, that there's always a claim to try until
-  the theorem is proved or blocked, and the order of work, with up to three solvers. On webs of up
-  to six: that an outline cites only earlier lines.
+  that every route that NOTES.md calls circular is found, that claims in a loop aren't needed just
+  for each other's sake, that there's always a claim to try until the theorem is proved or blocked,
+  and the order of work, with up to three solvers. On webs of up to six: that an outline cites only
+  earlier lines.
 - On generated webs and events: that reports and solvers' inputs are as if what was withdrawn had
   never been given, and that what's given again has its new note. By an example, its new credit.
 - By examples and generated events: reading names and options, a solver's `attempt` line and its
   answer, that the journal reads back as it was written, and the report's text after its first word.
-- With workers in simulation: that a solver is stopped when its watch ends and not before, that a
+- With workers in simulation: that a solver isn't stopped before its attempt is called off, that a
   proof or a route is kept if it comes as its worker is told to stop, telling an interruption from a
   solver's own failure, that a suspended worker keeps an answer that came in time, and that workers
   finish a proof whenever their solvers know enough between them and each has a worker. Also that an
@@ -182,7 +182,8 @@ The proofs stop at those calls, and at the web in memory. The rest is **only tes
   all in a row can lose results, so that's promised only on a disk that reports no errors.
 - With real processes, killed at random or with turns that keep moving: that no two solvers have one
   claim at once. Also that a solver's helpers end with it, and that one that outlives its worker
-  keeps the claim locked. Network file systems weren't tried.
+  keeps the claim locked if it has descriptor 3. One that Python's `subprocess` starts doesn't have
+  it (see REVIEWS.md). Network file systems weren't tried.
 - With real processes, for several kinds of helper: that a solver that has exited is never called
   late, that its proof or routes outlast a stop and whatever its helpers print afterward, that one
   that's still running has no answer, and that the claim stays locked until the helpers are gone.
