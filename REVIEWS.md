@@ -90,3 +90,70 @@ Five slips were made together in a scratch copy, and `stet prove` still passed. 
 lock on its claim, asked its solver about the wrong claim, never stopped needless work, didn't record
 a direct proof, and read nothing when it looked for news. None is in the program. README.md now lists
 these as only tested.
+
+## 2027-01-09, second review, at bc6e7c3
+This looked where the review above didn't. The code hasn't changed, so its four bugs are still open.
+
+### Bugs, worst first
+**1. A `proved` in the middle of a route can pass for a direct proof, if a helper prints the `end`.**
+Run `init F T --attempts 1`, and then `work F --solver bash s.sh`. This s.sh keeps a copy of its
+output, and has a step that wraps onto a second line:
+
+    exec > >(tee -a solver.log)
+    printf 'route\nstep the bound that was\nproved in Lemma 2\nend\n'
+
+- Right: the attempt fails. The solver offered only a route, whose step nobody has proved. These
+  lines fail without `tee`, and test/processes.py has a helper's `route`, `step`, `proved` fail too.
+- Seen: `Proved: T` and `Directly: in Lemma 2`, in 36 runs of 40, with no warning. Without the race,
+  `--solver sh -- -c "printf 'route\nstep A\nproved\n'; (sleep .3; echo end) &"` does the same, with
+  exit code 0.
+
+**2. A solver on the PATH is refused if it's installed under a folder of its own name, and the worker
+is started beside that folder.** Put a solver at ~/lean/bin/lean, and ~/lean/bin on the PATH. Then
+run `cd ~; proofweb work F --solver lean`. This is like bug 3 above, but the worker isn't in the
+solver's folder, so try both after a fix.
+- Right: the solver runs, as it does from another folder. It isn't kept in F.
+- Seen: exit code 2, with `denied running "…/lean/bin/lean", which the program can write to`.
+
+**3. A helper's proof is lost if its next line starts with `route`.** Run `work F --solver sh -- -c
+'(sleep .3; echo proved; echo route table flushed) &'`.
+- Right: `Proved`, as with `echo table flushed`. NOTES.md says that a helper's mistake fails the
+  attempt "only if there's no proof or complete route by then".
+- Seen: the attempt fails, because `it left a route without an end`.
+
+### For the owner to decide
+README.md or NOTES.md allows each of these, or doesn't rule it out. Each was tried.
+- **Behind `tee`, luck decides whether a bad answer is a proof.** With bug 1's first line, and then
+  `echo proved; echo gave-up the check failed`, 25 runs of 40 gave `Proved` and the rest failed.
+- **A report doesn't show enough to withdraw a route.** `withdraw` needs every step, but an open
+  report leaves out the proved ones. With T from A and B, and A proved, it says only that a route
+  needs B, and `withdraw F T B` is refused. If T also has a route from B alone, the two lines are
+  the same. Only the journal has the steps.
+- **Suspending one worker can cost another its proof.** A busy worker held the journal in 25 of 100
+  suspensions. Another, sent SIGTERM 2 s after its solver had printed `proved` and exited, waited
+  6 s for the journal, and died with a stack dump and nothing recorded.
+- **Ctrl-S in a worker's terminal can cost an attempt.** A solver that takes 0.5 s and logs a line
+  was held up by it, and failed with `took over 1s`.
+- **Slow reports begin before "nearly all" claims are out of attempts.** Take a random tree, give
+  each claim one more route with two random steps, and let 70% be out of attempts. A report takes
+  9 s for 40,000 claims, and 98 s for 100,000. With 50% it takes 1.6 s for 100,000.
+- **A solver can give a route that can't be withdrawn,** since a step of 140,000 bytes is too long
+  for a command line.
+- **A no-break space at a claim's end is kept,** though NOTES.md allows no space around a claim. So
+  text that's pasted from a paper can make two claims that look the same.
+
+### What else was tried, and held
+- A worker's first choice against a separate model of README.md's order, on 3,104 random open webs
+  with no loops, but with failures, shared steps and withdrawals.
+- 200 workers on 1,999 claims, beside `report` and `retry`: each claim was taken just once. Six
+  `init`s or `withdraw`s at once: just one succeeds. No descriptors leaked in 3,000 attempts.
+- In a terminal: Ctrl-C, Ctrl-\, Ctrl-Z with `fg` or `kill`, a hangup, `nohup`, `disown`, `tostop`
+  and solvers that ask for a password. None cost an attempt.
+- Solvers that run proofweb themselves, signal or stop their own group, keep forking, run in a
+  virtual environment or have odd names. They get the worker's variables, limits and umask.
+- The program replaced, its working folder removed, or the shared folder moved or restored while in
+  use. A limit on file size, a full standard output, a folder inside another, and odd folder names.
+- Every code point in a note, and the allowed ones below U+20000 in a step.
+- Some 30 more shapes of 100,000 or more claims or routes, and 100,000 withdrawals, in under 3 s each.
+
+Network file systems, several users, helpers under sudo and real power cuts still weren't tried.
