@@ -115,3 +115,15 @@ test "a helper's mistake counts if there's nothing to keep" {
   expect read_with_sequel("gave-up\n", "proved\n") fails Mistake.two_answers
   expect read_with_sequel("route\nstep A\n", "proved\n") fails Mistake.unended_route
 }
+
+test "a step that wraps onto a line that starts with proved isn't a proof" {
+  wrapped = "route\nstep the bound that was\nproved in Lemma 2\nend\n"
+  expect read(wrapped) fails Mistake.two_answers
+  for at in 0..=wrapped.size {
+    expect read_with_sequel(wrapped.bytes[..at], wrapped.bytes[at..]) fails Mistake.two_answers
+  }
+}
+
+test "a helper's proof stands before a stray line that starts with route" {
+  expect read_with_sequel("", "proved in time\nroute table flushed\n") == :proved("in time")
+}

@@ -319,6 +319,23 @@ def test_a_helper_that_is_cut_off_gives_its_complete_routes_and_no_part_of_anoth
     ])
 
 
+def test_a_proved_counts_before_a_route_and_never_inside_one_whoever_prints_it():
+    def placed(folder, case):
+        script, expected = case
+        report = report_after(folder, script)
+        assert report == expected, report
+
+    wrapped = "printf 'route\\nstep the bound that was\\nproved in Lemma 2\\nend\\n'"
+    refused = blocked("it gave more than one answer")
+    try_all(placed, [
+        (wrapped, refused),
+        (f"({AFTER_EXIT}; {wrapped}) &", refused),
+        (f"printf 'route\\nstep A\\nproved\\n'; ({AFTER_EXIT}; echo end) &", refused),
+        *[(f'exec bash -c "exec > >(tee /dev/null); {wrapped}"', refused)] * 10,
+        (f"({AFTER_EXIT}; echo proved; echo route table flushed) &", PROVED),
+    ])
+
+
 def test_a_solver_answers_for_its_own_unended_route_if_no_helper_has_its_output():
     run("init", "own", "T", "--attempts", "1")
     script = f"sleep 30 >/dev/null & sleep 0.3; {ROUTE}; echo route"
