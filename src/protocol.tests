@@ -127,3 +127,33 @@ test "a step that wraps onto a line that starts with proved isn't a proof" {
 test "a helper's proof stands before a stray line that starts with route" {
   expect read_with_sequel("", "proved in time\nroute table flushed\n") == :proved("in time")
 }
+
+table Line  | text: Str {
+  proof     | "proved"
+  surrender | "gave-up"
+  route     | "route"
+  step      | "step A"
+  end       | "end"
+  noise     | "idle"
+}
+
+// Every output that has just this many lines.
+fn outputs(line_count: Size) -> List<Text> {
+  if line_count == 0 { return [""] }
+  outputs(line_count - 1).flat_map(start => Line.all.map(line => "{start}{line.text}\n"))
+}
+
+test "output is a proof just if it starts with one, wherever a helper takes over" {
+  for output in outputs(each(0..=5)) {
+    for at in 0..=output.size {
+      // A mistake before the solver's exit fails the attempt.
+      var reader = Reader.new()
+      reader.add(output.bytes[..at]) catch _ { break }
+
+      var sequel = Sequel.new(reader)
+      sequel.add(output.bytes[at..])
+      is_proof = (sequel.finish() is :proved(_)) catch _ { false }
+      expect is_proof == output.starts_with("proved")
+    }
+  }
+}
