@@ -45,6 +45,7 @@ kept. Is that what was meant?
 11. Once `withdraw` has succeeded, no command started later uses or shows what was withdrawn, even
     in a solver's input, unless it has been given again.
 12. Withdrawing changes no other proof or route, and nobody's count of failed attempts.
+13. A `proved` inside a route never proves a claim, whoever prints it and whenever.
 
 ## Other rules that a user would notice
 - A claim with an open route isn't given to a solver again. It is when its routes have all ended, or

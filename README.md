@@ -99,7 +99,7 @@ printed `proved [NOTE]`, or `gave-up [REASON]`, or one or more routes:
 
 A claim is one line of text, and steps with the same text are the same claim. Any other output, exit
 code or death is a failed attempt, as is running past `--timeout` or printing over 64 MiB. Standard
-error is free for logs.
+error is free for logs. A `proved` inside a route is a mistake and never a proof, whoever prints it.
 
 `--timeout` measures the solver's own process, from its start to its exit. Any helpers that it
 leaves running get a second to finish printing, and are then killed. Its proof or complete routes

@@ -73,8 +73,9 @@ fn Reader.read_line(edit self, line: [u8]) {
   text = (after else []).trim()
   match word.utf8_lossy() {
     "" => {}
-    "proved" => @conclude(:proved(text.utf8_lossy()))
-    "gave-up" => @conclude(:gave_up(text.utf8_lossy()))
+    "proved" if @route is none => @conclude(:proved(text.utf8_lossy()))
+    // Inside a route, `proved` proves nothing, and spoils the route just as `gave-up` does.
+    "proved" | "gave-up" => @conclude(:gave_up(text.utf8_lossy()))
     "route" => {
       if @route is not none { fail Mistake.unended_route }
       @route = Proposal { steps: [], note: text.utf8_lossy() }
@@ -125,9 +126,7 @@ pub fn Sequel.finish(take self) -> Answer {
   claim if succeeds { has_no_empty_route(result) }
   claim if route_count(old @own_answer) > 0 { succeeds }
 
-  // A proof in the middle of a route isn't one.
-  is_misplaced = @reader.route is not none and @reader.answer is some(:proved(_))
-  so_far = if is_misplaced { none } else { @reader.answer }
+  so_far = @reader.answer
   {
     if @mistake is some(mistake) { fail mistake }
     @reader.finish()
