@@ -24,7 +24,7 @@ def route(note, steps):
 
 def solve_prime(n):
     if n < 100:
-        print("proved by inspection" if prime_factors(n) == [n] else "gave-up it isn't")
+        print("proved by inspection" if n > 1 and prime_factors(n) == [n] else "gave-up it isn't")
         return
 
     route("trial division", [f"{n} has no factor from 2 to {math.isqrt(n)}"])
