@@ -1,0 +1,36 @@
+#!/usr/bin/env python3
+"""Checks which solvers a worker runs, by where they're kept. Only the built program refuses any."""
+import os
+import pathlib
+import subprocess
+
+PROGRAM = os.environ["PROGRAM"]
+TOP = pathlib.Path.cwd()
+FOLDER = TOP / "shared"
+
+
+def install(path):
+    """Puts a solver on the PATH, with a link to it in links/."""
+    path.parent.mkdir(parents=True)
+    path.write_text("#!/bin/sh\necho proved\n")
+    path.chmod(0o755)
+    (TOP / "links" / path.name).symlink_to(path)
+    os.environ["PATH"] = f"{path.parent}:{os.environ['PATH']}"
+    return path
+
+
+def is_run(place, *arguments):
+    """Starts a worker in `place`, on a new theorem. It has to run its solver or refuse it."""
+    (FOLDER / "journal").unlink(missing_ok=True)
+    subprocess.run([PROGRAM, "init", FOLDER, "T"], check=True)
+    command = [PROGRAM, "work", *arguments]
+    result = subprocess.run(command, cwd=place, capture_output=True, text=True, timeout=60)
+    is_refused = result.returncode == 2 and "which the program can write to" in result.stderr
+    assert result.returncode == 0 or is_refused, result
+    return not is_refused
+
+
+os.mkdir("links")
+lean = install(TOP / "home/lean/bin/lean")
+for place in ("home", "home/lean/bin", "links"):
+    assert is_run(place, FOLDER, "--solver", "lean"), place
