@@ -1,5 +1,6 @@
 #!/usr/bin/env python3
 """Checks which solvers a worker runs, by where they're kept. Only the built program refuses any."""
+import itertools
 import os
 import pathlib
 import subprocess
@@ -34,3 +35,13 @@ os.mkdir("links")
 lean = install(TOP / "home/lean/bin/lean")
 for place in ("home", "home/lean/bin", "links"):
     assert is_run(place, FOLDER, "--solver", "lean"), place
+
+# A solver is refused just if it's kept in the shared folder, wherever the worker starts, however
+# the two are named, and whatever places the solver's own arguments name.
+planted = install(FOLDER / "bin/planted")
+for solver, place in itertools.product([lean, planted], [TOP, *TOP.glob("*/**")]):
+    names = [solver.name, solver, f"./{os.path.relpath(solver, place)}", TOP / "links" / solver.name]
+    folders = [FOLDER, os.path.relpath(FOLDER, place)]
+    for name, folder, rest in itertools.product(names, folders, [[], [".", "/", solver.parent]]):
+        for arguments in ([folder, "--solver", name, *rest], ["--solver", name, "--", folder, *rest]):
+            assert is_run(place, *arguments) == (solver == lean), (place, arguments)
