@@ -1,7 +1,7 @@
 // These tests run the real main on a simulated machine.
 import server/scenarios {
   CommandResult, check_all_or_nothing, check_concurrent, main_host, power_loss, read_file,
-  run_command,
+  run_command, write_file,
 }
 
 with scenarios
@@ -205,5 +205,33 @@ test "a proof that was reported outlasts a power cut, though nobody had synced t
     expect run_command(command).exit_code == 0
     power_loss()
     expect run_command("report x").exit_code == 0
+  })
+}
+
+fn journal_text() -> Text { read_file("w/journal") else panic("w has a journal") }
+
+test "a withdrawal counts and stays, though the journal has lost its final newline" {
+  with_proof(() => {
+    expect run_command("withdraw w T") == CommandResult {}
+    before = run_command("report w")
+    write_file("w/journal", journal_text().trim_end())
+    expect run_command("report w") == before
+    expect run_command("retry w") == CommandResult {}
+    expect run_command("report w") == before
+  })
+}
+
+test "last lines that were edited by hand are left out with a warning, and then kept aside" {
+  with_theorem(() => {
+    for route in ["T tpyo", "tpyo A"] { expect run_command("route w {route}").exit_code == 0 }
+    edited = journal_text().replace("tpyo", "typo")
+    write_file("w/journal", edited)
+    warning = "leaving out the journal's end from line 2, which is damaged or unfinished\n"
+    expect run_command("report w")
+      == CommandResult { exit_code: 3, stdout: "Open: T\n\n1. [ready] T\n", stderr: warning }
+
+    notice = "moving the journal's end from line 2 to \"w/journal.dropped-1\"\n"
+    expect run_command("retry w") == CommandResult { stderr: warning + notice }
+    expect read_file("w/journal.dropped-1") == edited.cut('\n').1
   })
 }
