@@ -143,3 +143,79 @@ test "a list of solvers reads back in its order" {
   create("w", "T", 2, solvers)
   expect open("w").web == Web.new("T", 2, solvers)
 }
+
+// What may become of a journal's last line. A position wraps round within it.
+type Damage = cut(Size) | flipped(Size) | lost_newline | followed_by(List<u8>)
+
+// Returns the damaged line, and the part of that which is bad.
+fn Damage.done_to(self, line: [u8]) -> (List<u8>, List<u8>) {
+  var damaged = copy line
+  match self {
+    :cut(size) => damaged.truncate(size % (line.size - 1))
+    :flipped(at) => damaged[at % line.size] ^= 1
+    :lost_newline => return (line.trim_end(), [])
+    :followed_by(noise) => return (damaged + noise, noise)
+  }
+
+  (damaged, damaged)
+}
+
+fn kept_ends() -> List<List<u8>> {
+  io.list_names("w").filter(name => name != "journal").map(name => io.read("w/{name}"))
+}
+
+test "however often the end is damaged, each part of it counts, or else is named and kept" (
+  rounds: List<(Damage, Bool)>,
+) {
+  var journal = started(), line_count = 2, bad_ends = List<List<u8>>()
+  for (damage, is_reopened) in rounds {
+    (damaged, bad_end) = damage.done_to(framed(json.encode(failure("A"))).bytes)
+    io.open_to_write("w/journal").add(damaged)
+    if bad_end != damaged { line_count += 1 }
+    if not bad_end.is_empty() { bad_ends.push(bad_end) }
+
+    Log.lines.clear()
+    if is_reopened { journal = open("w") } else { journal.refresh() }
+    expect journal.line_count == line_count
+    expect Log.lines.size == if bad_end.is_empty() { 0 } else { 1 }
+    expect Log.lines.all(line => line.contains("line {line_count + 1}"))
+
+    journal.record(:retried)
+    line_count += 1
+    expect open("w").line_count == line_count and kept_ends().sorted() == bad_ends.sorted()
+  }
+}
+
+test "processes that are running carry on when the final newline is lost, whichever restores it" {
+  var before = started()
+  Fs.files["w/journal"] = Fs.files["w/journal"].trim_end()
+  var after = open("w")
+  if each(true, false) { swap(edit before, edit after) }
+  before.record(failure("A"))
+  after.record(failure("B"))
+  expect open("w").line_count == 4 and open("w").web == after.web and Log.lines.is_empty()
+}
+
+test "a power cut as the end is mended loses neither the last result nor a bad end" {
+  _ = started()
+  bad_end = each("", "edited by hand\n")
+  whole = io.read_text("w/journal")
+  io.save("w/journal", if bad_end.is_empty() { whole.trim_end() } else { whole + bad_end })
+  var journal = open("w")
+
+  changes = each(0..=15)
+  Disk.power_loss_after = changes
+  journal.record(long_failure("B")) catch io.Error(_) { expect changes < 15 }
+  Disk.restart(each(0..40))
+  expect open("w").web.routes.size == 1
+  expect io.read("w/journal").ends_with(bad_end) or io.read_text("w/journal.dropped-1") == bad_end
+}
+
+test "a bad end stays in the journal if there's no room for a copy" {
+  var journal = started()
+  Fs.files["w/journal"].extend("edited by hand\n")
+  before = copy Fs.files["w/journal"]
+  Disk.free_bytes = 0
+  expect journal.refresh() fails io.Error { reason: :full, .. }
+  expect Fs.files["w/journal"] == before
+}

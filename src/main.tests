@@ -235,3 +235,31 @@ test "last lines that were edited by hand are left out with a warning, and then 
     expect read_file("w/journal.dropped-1") == edited.cut('\n').1
   })
 }
+
+test "every command names a bad end, acts as it would without it, and drops it only with a copy" {
+  command = each(
+    "report w",
+    "retry w",
+    "enlist w slow",
+    "route w T C",
+    "route w T T",
+    "withdraw w T",
+    "withdraw w X",
+    "work w --solver solver",
+    "work w --as unlisted --solver solver",
+  )
+  tail = each("\n", "half a line", "two\nlines\n")
+  with_proof(() => {
+    whole = journal_text()
+    expected = run_command(command)
+    write_file("w/journal", whole + tail)
+    result = run_command(command)
+    expect result.exit_code == expected.exit_code and result.stdout == expected.stdout
+    expect result.stderr.contains("line 4")
+
+    is_dropped = journal_text() != whole + tail
+    expect not (is_dropped and command == "report w")
+    expect read_file("w/journal.dropped-1") == if is_dropped { some(tail) } else { none }
+    expect result.stderr.contains("w/journal.dropped-1") == is_dropped
+  })
+}
