@@ -46,6 +46,8 @@ kept. Is that what was meant?
     in a solver's input, unless it has been given again.
 12. Withdrawing changes no other proof or route, and nobody's count of failed attempts.
 13. A `proved` inside a route never proves a claim, whoever prints it and whenever.
+14. No command ignores part of the journal without saying so, or drops part of it without keeping a
+    copy.
 
 ## Other rules that a user would notice
 - A claim with an open route isn't given to a solver again. It is when its routes have all ended, or
@@ -92,7 +94,12 @@ kept. Is that what was meant?
 - `--timeout` is kept by the worker. So one that's suspended doesn't stop its solver, and takes any
   answer that's there when it resumes.
 - A claim can't have control characters, even tabs, or space around it.
-- Lines at the end of the journal with wrong checksums are taken for a crash's leftovers, and the
-  next writer drops them with a warning. Damage elsewhere stops a command that reads it.
+- A bad line of the journal is one with a wrong checksum, so a blank one is too. A last line with a
+  right one that can't be understood stops a command, with or without its newline. So does a first
+  line with no newline, which isn't a result.
+- Any turn at the journal moves a bad end aside, even a worker's look for news, or that of a command
+  that's then refused.
+- A last result also counts if it has one zero byte for its newline, since a power cut can leave
+  that as the newline is restored (rule 5). The byte is then a bad line of its own.
 - A worker stops if its journal is replaced. Files in locks/ mustn't be removed while workers run.
 - Files follow the umask, so users who share a folder need a common group and a umask that suits it.

@@ -85,6 +85,19 @@ then counts as new, with its new note and credit. So a faulty solver is best men
 aside with `enlist FOLDER NAME --attempts 0`. That doesn't end an attempt that it has under way, so
 stop its workers too.
 
+## If the journal is damaged
+Results are kept in FOLDER/journal, a line for each. A line has a checksum, so editing it by hand
+makes it bad. To mend a typo, use `route` and `withdraw`.
+- A last result that lacks only its newline counts, for every command, and stays when more is
+  recorded.
+- Any other bad lines at the end are left out, since a crash may have left them. That isn't an
+  error, but every command that leaves them out warns on standard error and names the first, as in
+  `line 2`.
+- Before a command drops them, it keeps their exact bytes in FOLDER/journal.dropped-1, or under the
+  next free number, and says where. No command reads, replaces or removes those files. `report`
+  writes nothing.
+- Damage anywhere else stops a command, with exit code 2.
+
 ## Writing a solver
 Keep the program outside the shared folder, or a worker will refuse to run it.
 

@@ -22,9 +22,10 @@ pub Problem is Shown {
   }
 }
 
-// One process's view of the journal. `end` and `checksum` cover the lines that it has read.
+// One process's view of the journal. `end` and `checksum` cover the lines that it has read, without
+// the last one's newline, which the file may lack.
 pub type Journal {
-  path: Path,
+  folder: Path,
   pub readonly web: Web,
   pub readonly line_count: Int,
   end: Size,
@@ -49,19 +50,22 @@ pub fn create(
 
 // This writes nothing, so it works for a user who may only read the folder.
 pub fn open(folder: Path) -> Journal {
-  path = path_in(folder)
-  file = io.open(path) catch io.Error { reason: :missing, .. } { fail Problem.missing }
+  file = io.open(path_in(folder)) catch io.Error { reason: :missing, .. } { fail Problem.missing }
   file.lock(shared: true)
   contents = file.read_all()
   file.unlock()
 
-  (first, some(rest)) = contents.cut('\n') else fail Problem.damaged(1)
+  (first, some(_)) = contents.cut('\n') else fail Problem.damaged(1)
   payload = unframed(first) else fail Problem.damaged(1)
   header = json.decode_saved<Header>(payload) catch _ { fail Problem.damaged(1) }
-  end = first.size + 1
+  end = first.size
   web = Web.new(header.theorem, header.attempts, header.solvers)
-  var journal = Journal { path, web, line_count: 1, end, checksum: crc.crc32(0, contents[..end]) }
-  journal.replay(rest)
+  var journal = Journal { folder, web, line_count: 1, end, checksum: crc.crc32(0, contents[..end]) }
+  if not journal.replay(contents[end..]).is_empty() {
+    line = journal.line_count + 1
+    Log.line("leaving out the journal's end from line {line}, which is damaged or unfinished")
+  }
+
   journal
 }
 
@@ -110,57 +114,90 @@ pub fn Journal.record(edit self, event: Event) {
   // that one and keep the new one, which would look like damage.
   log.file.sync()
 
+  // A lost newline is synced by itself, so that a power cut can't join a torn line to a good one.
+  if log.size == @end {
+    log.add("\n")
+    log.sync()
+  }
+
   line = framed(json.encode(event))
   log.add(line)
   log.sync()
-  @advance(line.bytes)
+  @advance(line.trim_suffix("\n"))
   @bookmark = log.into_bookmark()
 }
 
 // Locks the journal until the result is dropped, and catches up with it.
 fn Journal.take_turn(edit self) -> io.Appender {
   claim @counts_changes_since(old self)
+  claim before io.Appender.cut_to(_, _) { io.save_new returned _ }
 
   // Opening it would make an empty one.
-  if not io.exists(@path) { fail Problem.replaced }
+  if not io.exists(path_in(@folder)) { fail Problem.replaced }
 
-  var log = io.open_appender(@path, @bookmark.take())
+  var log = io.open_appender(path_in(@folder), @bookmark.take())
   if log.change is :other {
     known = log.file.read_exact(0, @end) else fail Problem.replaced
     if crc.crc32(0, known) != @checksum { fail Problem.replaced }
   }
 
-  @replay(log.file.read_exact(@end, log.size - @end) else fail Problem.replaced)
-  if log.size > @end {
-    Log.line("dropping {log.size - @end} bytes that were left unfinished at the end of the journal")
-    log.cut_to(@end)
+  unread = log.file.read_exact(@end, log.size - @end) else fail Problem.replaced
+  bad_end = @replay(unread)
+  if not bad_end.is_empty() {
+    kept = keep_in(@folder, bad_end)
+    Log.line("moving the journal's end from line {@line_count + 1} to {kept}")
+    log.cut_to(log.size - bad_end.size)
   }
 
   log
 }
 
-// Applies these lines, apart from what a crash has left unfinished at the end.
-fn Journal.replay(edit self, contents: [u8]) {
+// Saves these bytes under a name that nothing has yet, and returns it.
+fn keep_in(folder: Path, bytes: [u8]) -> Path {
+  var number = 1
+  while io.exists("{folder}/journal.dropped-{number}") { number += 1 }
+  kept: Path = "{folder}/journal.dropped-{number}"
+  io.save_new(kept, bytes)
+  kept
+}
+
+// Applies what follows `end`, apart from any bad lines that come last, which it returns.
+fn Journal.replay(edit self, unread: [u8]) -> List<u8> {
   claim @counts_changes_since(old self)
 
-  var rest = contents
-  while rest.cut('\n') is (line, some(after)) {
+  var rest = unread
+  while rest.strip_prefix("\n") is some(lines) {
     damage = Problem.damaged(@line_count + 1)
+    line = first_line(lines)
     payload = unframed(line) else {
-      if after.split('\n').any(later => unframed(later) is not none) { fail damage }
-      return
+      if lines.split('\n').any(later => unframed(later) is not none) { fail damage }
+      return lines
     }
 
     @web.apply(json.decode_saved<Event>(payload)) catch _ { fail damage }
-    @advance(rest[..line.size + 1])
-    rest = after
+    @advance(line)
+    rest = lines[line.size..]
   }
+
+  // Anything else has been added to a line since that was read.
+  if not (rest.is_empty() or rest == torn_newline.bytes) { fail Problem.replaced }
+  rest
 }
 
+// What a power cut can leave of a newline that was being restored. Its line still has to count,
+// since it may have been reported.
+const torn_newline = "\0"
+
+fn first_line(lines: [u8]) -> [u8] {
+  if lines.cut('\n') is (line, some(_)) { return line }
+  lines.strip_suffix(torn_newline) else lines
+}
+
+// Moves past the newline that's at `end`, and then this line.
 fn Journal.advance(edit self, line: [u8]) {
   @line_count += 1
-  @end += line.size
-  @checksum = crc.crc32(@checksum, line)
+  @end += 1 + line.size
+  @checksum = crc.crc32(crc.crc32(@checksum, "\n"), line)
 }
 
 fn framed(payload: Str) -> Text { "{digest(payload.bytes)} {payload}\n" }

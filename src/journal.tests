@@ -34,7 +34,7 @@ test "an event about an unknown goal isn't written" {
 test "an unfinished end is ignored, and the next writer drops it" {
   var journal = started()
   whole = framed(json.encode(route("A", [])))
-  tail = each(whole[..20], whole.trim(), "\0\0\0" + whole[3..], "x\ny\n")
+  tail = each(whole[..20], whole[..whole.size - 2], "\0\0\0" + whole[3..], "x\ny\n")
   Fs.files["w/journal"].extend(tail)
   expect open("w").line_count == 2
   journal.record(route("B", []))
@@ -115,7 +115,7 @@ test "a process doesn't write to another journal that has taken the place of its
 
 test "a process doesn't write to a journal that has lost lines that it read" {
   var journal = started()
-  size = each(0, journal.end - 1)
+  size = each(0, Fs.files["w/journal"].size - 2)
   Fs.files["w/journal"].truncate(size)
   before = copy Fs.files["w/journal"]
   expect journal.record(failure("A")) fails Problem.replaced
@@ -218,4 +218,10 @@ test "a bad end stays in the journal if there's no room for a copy" {
   Disk.free_bytes = 0
   expect journal.refresh() fails io.Error { reason: :full, .. }
   expect Fs.files["w/journal"] == before
+}
+
+test "a process stops if a line that it has read is made longer" {
+  var journal = started()
+  Fs.files["w/journal"] = concat([Fs.files["w/journal"].trim_end(), " checked\n"])
+  expect journal.record(failure("A")) fails Problem.replaced
 }

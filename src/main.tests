@@ -230,7 +230,7 @@ test "last lines that were edited by hand are left out with a warning, and then 
     expect run_command("report w")
       == CommandResult { exit_code: 3, stdout: "Open: T\n\n1. [ready] T\n", stderr: warning }
 
-    notice = "moving the journal's end from line 2 to \"w/journal.dropped-1\"\n"
+    notice = "moving the journal's end from line 2 to w/journal.dropped-1\n"
     expect run_command("retry w") == CommandResult { stderr: warning + notice }
     expect read_file("w/journal.dropped-1") == edited.cut('\n').1
   })
