@@ -85,6 +85,29 @@ def test_a_solver_that_outlives_its_worker_keeps_its_claim():
     assert second.wait(30) == 0
 
 
+def kill_with_parent(folder, worker=None):
+    """Kills a solver's parent, and perhaps its worker. It has to have run `echo $PPID > FOLDER.ppid`."""
+    if worker:
+        worker.send_signal(signal.SIGSTOP)
+    with open(f"{folder}.ppid") as file:
+        os.kill(int(file.read()), signal.SIGKILL)
+    if worker:
+        worker.kill()
+        worker.wait(30)
+
+
+def test_a_helper_without_descriptor_3_keeps_its_claim():
+    run("init", "bare", "T", "--attempts", "1")
+    helper = "(echo start >> bare.log; sleep 1; echo end >> bare.log) 3>&-"
+    script = f"echo $PPID > bare.ppid; {helper} & wait; echo proved"
+    first = start_worker("bare", script)
+    wait_until(lambda: os.path.exists("bare.log"))
+    kill_with_parent("bare", first)
+    assert start_worker("bare", script).wait(30) == 0
+    with open("bare.log") as log:
+        assert log.read().split() == ["start", "end", "start", "end"]
+
+
 def test_needless_work_is_stopped_with_all_that_it_started():
     run("init", "race", "T")
     run("route", "race", "T", "slow")
