@@ -275,6 +275,51 @@ def test_a_claim_stays_locked_until_the_helpers_of_a_solver_that_has_exited_are_
     try_all(locked, [None, signal.SIGKILL, *STOPS])
 
 
+# Ways to start a helper. Each leaves it descriptor 3, the solver's process group or its variables.
+LAUNCHES = [
+    "{}",
+    "{} 3>&-",
+    "env -i {} 3>&-",
+    "setsid {} 3>&-",
+    "setsid env -i {}",
+    "timeout 50 {} 3>&-",
+    "(setsid {} <&- >/dev/null 2>&1 3>&- &)",
+    "python3 -c 'import subprocess, sys; subprocess.run(sys.argv[1:])' {}",
+]
+
+
+def test_no_solver_starts_beside_a_helper_whichever_of_our_processes_are_killed():
+    def orphaned(folder, launch, victims):
+        def kill_first_worker():
+            helper = f"sh -c 'exec 9> {folder}.held; flock 9; touch {folder}.started; flock {gate.name} true'"
+            first = start_worker(folder, f"""[ -e {folder}.ppid ] && {{ {successor}; exit; }}
+                echo $PPID > {folder}.ppid; {launch.format(helper)} & exec sleep 50""")
+            wait_until(lambda: os.path.exists(f"{folder}.started"))
+            if victims == "worker":
+                first.kill()
+            else:
+                kill_with_parent(folder, first if victims == "both" else None)
+
+        run("enlist", folder, "default", "--attempts", "2")
+        successor = f"read -r _ n; flock -sn {folder}.held echo proved at $n || echo proved too soon"
+        with open(f"{folder}.gate", "w") as gate:
+            fcntl.flock(gate, fcntl.LOCK_EX)
+            kill_first_worker()
+            second = start_worker(folder, successor)
+            time.sleep(0.7)
+            report = run("report", folder).stdout
+            assert "[running]" in report or not is_held(f"{folder}.held"), report
+            if victims == "both":
+                assert start_worker(folder, successor, options=["--no-wait"]).wait(30) == 3
+
+        # Only a solver that's killed while its worker lives has failed.
+        assert second.wait(30) == 0
+        report = run("report", folder).stdout
+        assert report.endswith("Directly: at 2\n" if victims == "parent" else "Directly: at 1\n"), report
+
+    try_all(orphaned, LAUNCHES, ["worker", "parent", "both"])
+
+
 def test_a_proof_is_kept_if_its_claim_stops_being_needed_while_helpers_linger():
     run("init", "spare", "T")
     run("route", "spare", "T", "A")
