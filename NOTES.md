@@ -1,12 +1,7 @@
 # Notes
 
 ## Open questions about the spec
-Two sentences of the ticket for `withdraw` clash with rules below on some inputs. The rules were
-kept. Is that what was meant?
-- "If the claim has another route whose steps are all proved at that moment, it stays proved." It
-  doesn't if those steps were proved only through the claim itself, since that's a circle (rule 1).
-- "Workers stop their attempts at a withdrawn route's steps." They don't at a step that another open
-  route still needs (rule 2). That attempt goes on, and its result counts as usual.
+None.
 
 ## Decisions
 - Claims with the same text are the same, and solvers and people are trusted.
@@ -22,6 +17,10 @@ kept. Is that what was meant?
 - Nor does it cover a helper that can't be killed, as under sudo, when the worker is stopped. The
   solver's exit code is only known once its helpers are gone or given up on, which can take 10 s,
   and a worker that's told to stop has 6 s. This wasn't tried.
+- After a withdrawal, another route doesn't keep a claim proved if its steps were proved only
+  through that claim, since that's a circle (rule 1).
+- An attempt at a withdrawn route's step goes on if another open route still needs that step
+  (rule 2), and its result counts as usual.
 
 ## Rules that must always hold
 1. A claim is proved only when every step of one route is proved without relying on the claim
