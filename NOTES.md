@@ -28,7 +28,8 @@ None.
 2. Work is canceled only when no open route needs it.
 3. A dead worker's claim reopens without counting as a failed attempt.
 4. No two solvers work on the same claim at once, whatever their names, and a solver's helpers count
-   as part of it.
+   as part of it. That holds whichever of proofweb's processes are killed, apart from the helpers
+   that README.md says can't be followed.
 5. On a disk that reports no errors, a result that was recorded, or shown in a report, is never
    lost, whoever is killed and whenever the power fails. Only `withdraw` takes back a proof or a
    route, and a withdrawal lasts in the same way.
@@ -79,8 +80,13 @@ None.
 - A solver that's killed while its worker lives has failed. But no failure counts, not even
   `gave-up`, if the worker is stopped within 250 ms, as in a shutdown. So each takes that much
   longer.
+- Killing only a solver's parent kills the solver, so that's a failure too.
 - There's no time limit by default. A worker that's suspended, or whose solver hangs, keeps its
-  claim.
+  claim. So does a helper that has outlived its worker, even past `--timeout`.
+- Any process with an attempt's token in its variables counts as a helper, even if a server started
+  it for the solver. The worker kills those too if the solver or its parent dies of SIGKILL.
+- A worker that can't write to its claim's file in locks/ stops with exit code 2, and counts no
+  failure. Versions from before `PROOFWEB_ATTEMPTS` follow helpers only by descriptor 3.
 - A solver gets SIGKILL with no SIGTERM first if its worker is killed outright, or if it's stopped
   with more of its question unread than a pipe holds.
 - Workers notice each other's results, and deaths, in about 100 ms.
@@ -100,5 +106,6 @@ None.
   that's then refused.
 - A last result also counts if it has one zero byte for its newline, since a power cut can leave
   that as the newline is restored (rule 5). The byte is then a bad line of its own.
-- A worker stops if its journal is replaced. Files in locks/ mustn't be removed while workers run.
+- A worker stops if its journal is replaced. Files in locks/ mustn't be removed while workers or
+  helpers run.
 - Files follow the umask, so users who share a folder need a common group and a umask that suits it.

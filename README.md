@@ -128,7 +128,23 @@ That has two limits:
   up on that helper can take 10 seconds, and a worker that's told to stop has 6.
 
 To be stopped, a solver gets SIGTERM, and SIGKILL 2 seconds later, along with all that it started.
-It has a copy of the claim's lock as descriptor 3, which it should leave alone.
+It has a copy of the claim's lock as descriptor 3, and a token in the variable `PROOFWEB_ATTEMPTS`,
+and should leave both alone.
+
+### If proofweb's processes are killed
+A solver's parent is a second process of proofweb's, `stet-exec`. If either it or the worker is
+killed, the other ends the solver's helpers. If both are, the claim stays `[running]` and untaken
+until the helpers have ended, and then reopens by itself, with no attempt lost.
+
+Once the parent is gone, a helper is followed if it has kept any one of descriptor 3, the solver's
+process group and that variable. So one from a shell's `3>&-`, Python's `subprocess`, `setsid` or
+`env -i` is. **These helpers can't be followed,** if they don't have descriptor 3, and another
+solver may then start beside them:
+- One that has both left the group and lost the variable, as with `setsid env -i`. The variable is
+  as good as lost to a worker that may not read it, such as another user's. The group is as good as
+  left if the kill came in the instant between starting the solver and sending its question.
+- One that the next worker can't see in /proc, as on another machine or in another container.
+- One that forks and exits every millisecond or so, which can slip past the search.
 
 ## How sure you can be
 Nothing checks the mathematics: each proof and route is taken on trust.
@@ -165,9 +181,12 @@ with no steps. A route is *open* if its claim is needed and it isn't called bloc
   and only if the exit code was 0. A solver's `route` always has a step, so it can't pass for a
   direct proof.
 - **A solver isn't just left running.** It's started with a copy of its claim's lock. Before the
-  worker goes on, it has seen the solver and its helpers end, or has called for them to be stopped.
+  worker goes on, it has seen the solver's parent end, or has called for the solver and its helpers
+  to be stopped. Following the helpers of a parent that was killed is only tested.
 - **Results are synced.** The journal, the folder's file of results, is synced before each addition
   and after. It's also synced, with its name, before a report, unless the file system can't sync.
+- **A bad end isn't cut off before a new file has been saved.** That the file has those very bytes is
+  only tested.
 
 These rules are about the web as a command last read it, and say what a worker may do, not that it
 gets anything done. The rest is **only tested:**
@@ -194,9 +213,14 @@ gets anything done. The rest is **only tested:**
   withdrawal is lost, and that a dead worker costs no attempt. A kill, a failed sync and a power cut
   all in a row can lose results, so that's promised only on a disk that reports no errors.
 - With real processes, killed at random or with turns that keep moving: that no two solvers have one
-  claim at once. Also that a solver's helpers end with it, and that one that outlives its worker
-  keeps the claim locked if it has descriptor 3. One that Python's `subprocess` starts doesn't have
-  it (see REVIEWS.md). Network file systems weren't tried.
+  claim at once. Also that a solver's helpers end with it, and that eight kinds of helper either end
+  or keep their claim when the worker, the solver's parent or both are killed. Network file systems
+  and several users weren't tried.
+- On every output of up to five lines, of six kinds, with a helper taking over at any byte: that
+  it's a proof just if it starts with `proved`, unless the solver itself made a mistake.
+- On generated damage, with each command, and with power cuts: the rules for a damaged journal.
+- With real processes, from several working folders: that a solver is refused just if it's kept in
+  the shared folder.
 - With real processes, for several kinds of helper: that a solver that has exited is never called
   late, that its proof or routes outlast a stop and whatever its helpers print afterward, that one
   that's still running has no answer, and that the claim stays locked until the helpers are gone.

@@ -4,5 +4,6 @@ stet 55 sha384:26ddffcae810c9e652173bd82c143449b901fbec22662ef3d37be99e9c436ea6b
 limits src/main.stet
   // $1 is each command's FOLDER. A solver that's kept where the program may edit is refused.
   may edit $1
+  may read /proc
   may run $--solver *
   only src/solver may use exec.any_program

@@ -7,6 +7,7 @@ import unix { Machine, ProcessControl }
 import ./locks { Lock }
 import ./proof_web { SolverName }
 import ./protocol { Answer, Reader, Sequel }
+import ./trail { Trail }
 
 pub data Solver {
   name: SolverName,
@@ -44,6 +45,9 @@ pub fn Solver.run(self, question: Str, lock: Lock) -> Outcome {
     }
   }
 
+  // If the solver's parent is killed too, the trail holds the goal in the lock's place.
+  claim before exec.start(_, _) { Lock.keep_trail returned _ }
+
   claim if result is :answered(_) { watch returned result }
 
   // Its caller may then let go of the lock.
@@ -56,12 +60,21 @@ pub fn Solver.run(self, question: Str, lock: Lock) -> Outcome {
     :failed(e) => return :cannot_run("{e}")
   }
 
+  var trail = Trail.new()
+  {
+    lock.forget_trail()
+    lock.keep_trail(trail)
+  } catch e {
+    return :cannot_run("{e}")
+  }
+
   options = exec.Start {
     input: :pipe,
     output: :pipe,
     error: :inherit,
     group: :tree(straggler_time),
     extra_fds: [lock_copy.id()],
+    env: [trail.variable()],
     input_permit: exec.any_input(),
   }
 
@@ -75,6 +88,14 @@ pub fn Solver.run(self, question: Str, lock: Lock) -> Outcome {
   Exec.defer_reaping(child, true)
   input = Exec.stream(child, :input) else panic("the input is a pipe")
   output = Exec.stream(child, :output) else panic("the output is a pipe")
+
+  tasks.uncanceled(forever, () => {
+    trail.set_solver(Exec.pid(child))
+    lock.keep_trail(trail)
+  }) catch e {
+    stop(child, output, 0s)
+    return :cannot_run("{e}")
+  }
 
   var is_asked = false
   outcome = tasks.cancel_when_with(
@@ -98,7 +119,24 @@ pub fn Solver.run(self, question: Str, lock: Lock) -> Outcome {
     stop(child, output, if is_asked { grace } else { 0s })
   }
 
+  // If this fails, the goal's next taker follows the trail, so it needn't cost the outcome.
+  tasks.uncanceled(forever, () => clear_up(child, trail, lock)) catch e {
+    Log.line("couldn't clear up after the solver: {e}")
+  }
+
   if is_excused { :interrupted } else { outcome }
+}
+
+// Ends what a solver's parent couldn't, and forgets a trail that leads nowhere.
+fn clear_up(child: exec.Child, trail: Trail, lock: Lock) {
+  if not Exec.has_ended(child) { return }
+  end = exec.wait_for_end(child)
+
+  // A parent that's killed takes the solver along, but not its helpers.
+  if end is :killed(9) { trail.kill_survivors() }
+
+  is_tidy = end is :exited(_) and not Exec.killed_leftovers(child)
+  if is_tidy or not trail.is_live() { lock.forget_trail() }
 }
 
 // What the solver prints as it cleans up is read, so that it doesn't block, and then dropped.

@@ -86,7 +86,7 @@ def test_a_solver_that_outlives_its_worker_keeps_its_claim():
 
 
 def kill_with_parent(folder, worker=None):
-    """Kills a solver's parent, and perhaps its worker. It has to have run `echo $PPID > FOLDER.ppid`."""
+    """Kills any `worker`, and the parent of a solver that has run `echo $PPID > FOLDER.ppid`."""
     if worker:
         worker.send_signal(signal.SIGSTOP)
     with open(f"{folder}.ppid") as file:
@@ -290,21 +290,20 @@ LAUNCHES = [
 
 def test_no_solver_starts_beside_a_helper_whichever_of_our_processes_are_killed():
     def orphaned(folder, launch, victims):
-        def kill_first_worker():
-            helper = f"sh -c 'exec 9> {folder}.held; flock 9; touch {folder}.started; flock {gate.name} true'"
+        run("enlist", folder, "default", "--attempts", "2")
+        helper = f"exec 9> {folder}.held; flock 9; touch {folder}.started; flock {folder}.gate true"
+        launch = launch.format(f"sh -c '{helper}'")
+        successor = f"read -r _ n; flock -sn {folder}.held echo proved $n || echo proved too soon"
+        with open(f"{folder}.gate", "w") as gate:
+            fcntl.flock(gate, fcntl.LOCK_EX)
             first = start_worker(folder, f"""[ -e {folder}.ppid ] && {{ {successor}; exit; }}
-                echo $PPID > {folder}.ppid; {launch.format(helper)} & exec sleep 50""")
+                echo $PPID > {folder}.ppid; {launch} & exec sleep 50""")
             wait_until(lambda: os.path.exists(f"{folder}.started"))
             if victims == "worker":
                 first.kill()
             else:
                 kill_with_parent(folder, first if victims == "both" else None)
 
-        run("enlist", folder, "default", "--attempts", "2")
-        successor = f"read -r _ n; flock -sn {folder}.held echo proved at $n || echo proved too soon"
-        with open(f"{folder}.gate", "w") as gate:
-            fcntl.flock(gate, fcntl.LOCK_EX)
-            kill_first_worker()
             second = start_worker(folder, successor)
             time.sleep(0.7)
             report = run("report", folder).stdout
@@ -315,9 +314,29 @@ def test_no_solver_starts_beside_a_helper_whichever_of_our_processes_are_killed(
         # Only a solver that's killed while its worker lives has failed.
         assert second.wait(30) == 0
         report = run("report", folder).stdout
-        assert report.endswith("Directly: at 2\n" if victims == "parent" else "Directly: at 1\n"), report
+        assert report.endswith("Directly: 2\n" if victims == "parent" else "Directly: 1\n"), report
 
     try_all(orphaned, LAUNCHES, ["worker", "parent", "both"])
+
+
+def test_helpers_are_followed_if_the_parent_is_killed_after_the_solver_has_ended():
+    def late(folder, ending, is_worker_killed):
+        helper = f"trap '' TERM; flock 9; touch {folder}.started; sleep 2"
+        script = f"""echo $$ > {folder}.pid; echo $PPID > {folder}.ppid
+            setsid sh -c "{helper}" 9> {folder}.held 3>&- >/dev/null &
+            until [ -e {folder}.started ]; do sleep 0.01; done; {ending}"""
+        worker = start_worker(folder, script)
+        wait_until(lambda: os.path.exists(f"{folder}.started"))
+        if ending == "wait":
+            worker.terminate()
+        wait_for_solver_to_exit(folder)
+        kill_with_parent(folder, worker if is_worker_killed else None)
+        worker.wait(30)
+        run("retry", folder)
+        wait_until(lambda: run("report", folder).stdout == UNTRIED)
+        assert not is_held(f"{folder}.held")
+
+    try_all(late, ["echo gave-up", "wait"], [False, True])
 
 
 def test_a_proof_is_kept_if_its_claim_stops_being_needed_while_helpers_linger():
