@@ -91,9 +91,15 @@ fn all_pids() -> List<Pid> {
 }
 
 fn Process.find(pid: Pid) -> Process? {
-  // The program's name comes first, in parentheses, and may have anything in it. See proc(5).
   stat = read_about(pid, "stat")
+  if stat.is_empty() { return none }
+  Process.parse(pid, stat) else fail io.error("/proc/{pid}/stat", :unsupported)
+}
+
+fn Process.parse(pid: Pid, stat: [u8]) -> Process? {
+  // The program's name comes first, in parentheses, and may have anything in it. See proc(5).
   fields = (try stat.cut_last(')').1).words().list()
+  if fields.size < 20 { return none }
   (state, group, session, threads, start_time) =
     (fields[0], fields[2], fields[3], fields[17], fields[19])
   Process {

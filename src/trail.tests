@@ -72,3 +72,8 @@ test "a helper isn't missed because it's in an exec, or has just forked and exit
 
   expect is_live
 }
+
+test "a process whose entry can't be understood isn't taken for one that has gone" {
+  Fs.write_file("/proc/71/stat", each(")", "71"))
+  expect Trail.new().is_live() fails io.Error { reason: :unsupported, .. }
+}
