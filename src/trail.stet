@@ -64,7 +64,7 @@ fn Trail.survivors(self) -> List<Process> {
   found
 }
 
-// One that's `gone` may have just forked. One that's `blank` shows no variables, as in an exec.
+// One that's `gone` may have just forked. One that's `blank` may be in the middle of an exec.
 type Sighting = survivor(Process) | stranger | gone | blank
 
 fn Trail.look_at(self, pid: Pid) -> Sighting {
@@ -74,7 +74,7 @@ fn Trail.look_at(self, pid: Pid) -> Sighting {
   if @solver is some(solver) and process.is_in_group_of(solver) { return :survivor(process) }
 
   variables = read_about(pid, "environ")
-  if variables.is_empty() { return :blank }
+  if variables.is_empty() and stays_blank(pid) != true { return :blank }
   if variables.contains(@token) { :survivor(process) } else { :stranger }
 }
 
@@ -97,20 +97,47 @@ fn Process.find(pid: Pid) -> Process? {
 }
 
 fn Process.parse(pid: Pid, stat: [u8]) -> Process? {
-  // The program's name comes first, in parentheses, and may have anything in it. See proc(5).
-  fields = (try stat.cut_last(')').1).words().list()
-  if fields.size < 20 { return none }
-  (state, group, session, threads, start_time) =
-    (fields[0], fields[2], fields[3], fields[17], fields[19])
+  // It shows as a zombie as soon as its first thread has exited.
+  is_zombie = (try Field.state.text_in(stat))[0] is 'Z' | 'X'
   Process {
     pid,
-    group: try group.to_int(),
-    session: try session.to_int(),
-    start_time: try start_time.to_int(),
-    // It shows as a zombie as soon as its first thread has exited.
-    is_running: state[0] is not 'Z' | 'X' or (try threads.to_int()) > 1,
+    group: try Field.group.number_in(stat),
+    session: try Field.session.number_in(stat),
+    start_time: try Field.start_time.number_in(stat),
+    is_running: not is_zombie or (try Field.threads.number_in(stat)) > 1,
   }
 }
+
+const kernel_thread_flag = 0x20_0000
+
+// Whether a process has no variables that another look could show, or none if that isn't known.
+// An exec sets `code_start` last. A process that's hidden shows 1 for it, and 0 for the other two.
+fn stays_blank(pid: Pid) -> Bool? {
+  stat = read_about(pid, "stat")
+  if ((try Field.flags.number_in(stat)) & kernel_thread_flag) != 0 { return true }
+  (try Field.code_start.number_in(stat)) != 0
+    and (try Field.variables_start.number_in(stat)) == (try Field.variables_end.number_in(stat))
+}
+
+// The fields of /proc/PID/stat, as proc(5) numbers them.
+table Field       | position: Int {
+  state           | 3
+  group           | 5
+  session         | 6
+  flags           | 9
+  threads         | 20
+  start_time      | 22
+  code_start      | 26
+  variables_start | 50
+  variables_end   | 51
+}
+
+// The second field is the program's name, in parentheses, and may have anything in it.
+fn Field.text_in(self, stat: [u8]) -> [u8]? {
+  (try stat.cut_last(')').1).words().get(@position - 3)
+}
+
+fn Field.number_in(self, stat: [u8]) -> Int? { (try @text_in(stat)).to_int() }
 
 // Returns nothing if the process is hidden from this user, or is gone. That's `:other` if it went
 // after the file was opened.

@@ -1,3 +1,4 @@
+import sim
 import system { FakeDisk }
 
 with Fs, Disk, FileInfo, FileControl = FakeDisk.new()
@@ -9,12 +10,15 @@ data Listed {
   start_time: Int = 2000,
   state: Text = "S",
   threads: Int = 1,
+  flags: Int = 0,
+  code_start: Int = 4096,
   variables: Text = "HOME=/\0",
 }
 
 fn list_process(pid: Int, listed: Listed) {
-  stat = "{pid} (a) Z (b) {listed.state} 1 {listed.group} {listed.session} {"0 ".repeat(13)}"
-    + "{listed.threads} 0 {listed.start_time} 0 0\n"
+  stat = "{pid} (a) Z (b) {listed.state} 1 {listed.group} {listed.session} 0 0 {listed.flags} "
+    + "{"0 ".repeat(10)}{listed.threads} 0 {listed.start_time} 0 0 0 {listed.code_start} "
+    + "{"0 ".repeat(23)}8192 {8192 + listed.variables.size} 0\n"
   Fs.write_file("/proc/{pid}/stat", stat)
   Fs.write_file("/proc/{pid}/environ", listed.variables)
 }
@@ -59,7 +63,8 @@ test "a helper is found by its token, though the worker died before it could not
 
 test "a helper isn't missed because it's in an exec, or has just forked and exited" {
   trail = left_trail()
-  (at_first, later_pid) = each((Listed { variables: "" }, 71), (Listed { state: "Z" }, 72))
+  (at_first, later_pid) =
+    each((Listed { variables: "", code_start: 0 }, 71), (Listed { state: "Z" }, 72))
   io.remove_tree("/proc/50")
   list_process(71, at_first)
   (is_live, _) = tasks.all(
@@ -76,4 +81,12 @@ test "a helper isn't missed because it's in an exec, or has just forked and exit
 test "a process whose entry can't be understood isn't taken for one that has gone" {
   Fs.write_file("/proc/71/stat", each(")", "71"))
   expect Trail.new().is_live() fails io.Error { reason: :unsupported, .. }
+}
+
+test "a search doesn't wait for a kernel thread, or a process that just has no variables" {
+  sim.set_max_delay(0ms)  // So the fake disk takes no time.
+  list_process(71, Listed { variables: "" })
+  list_process(72, Listed { variables: "", code_start: 0, flags: 0x20_8040 })
+  start = Clock.monotonic()
+  expect not Trail.new().is_live() and Clock.monotonic() - start < look_interval
 }
