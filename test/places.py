@@ -3,9 +3,9 @@
 import itertools
 import os
 import pathlib
-import subprocess
 
-PROGRAM = os.environ["PROGRAM"]
+from support.program import check, run
+
 TOP = pathlib.Path.cwd()
 FOLDER = TOP / "shared"
 
@@ -23,9 +23,8 @@ def install(path):
 def is_run(place, *arguments):
     """Starts a worker in `place`, on a new theorem. It has to run its solver or refuse it."""
     (FOLDER / "journal").unlink(missing_ok=True)
-    subprocess.run([PROGRAM, "init", FOLDER, "T"], check=True)
-    command = [PROGRAM, "work", *arguments]
-    result = subprocess.run(command, cwd=place, capture_output=True, text=True, timeout=60)
+    check(["init", FOLDER, "T"])
+    result = run(["work", *arguments], cwd=place)
     is_refused = result.returncode == 2 and "which the program can write to" in result.stderr
     assert result.returncode == 0 or is_refused, result
     return not is_refused

@@ -1,25 +1,11 @@
 #!/usr/bin/env python3
 """Gives several solvers their turns, with real processes."""
-import json
 import os
 import random
-import subprocess
 import time
 
-PROGRAM = os.environ["PROGRAM"]
-
-
-def command(arguments, script=None):
-    """A worker's solver is a shell script."""
-    solver = ["--solver", "sh", "--", "-c", script] if script else []
-    return [PROGRAM, *arguments.split(), *solver]
-
-
-def check(arguments, exit_code=0, output="", script=None):
-    """Runs a command, and returns what it logged."""
-    result = subprocess.run(command(arguments, script), capture_output=True, text=True, timeout=60)
-    assert (result.returncode, result.stdout) == (exit_code, output), result
-    return result.stderr
+from support.journals import events_in
+from support.program import check, run_tests, start
 
 
 def test_two_solvers_take_turns_at_a_theorem_and_its_steps():
@@ -68,35 +54,25 @@ def test_a_solver_joins_a_folder_from_before_there_were_lists():
 
 def test_no_two_solvers_have_one_claim_though_turns_keep_moving():
     check("init storm 1 --solvers fast,slow --attempts 1")
-    start = 'read -r _ claim; exec 9> "solving-$claim"; flock -n 9 || touch overlap; sleep 0.2'
+    begin = 'read -r _ claim; exec 9> "solving-$claim"; flock -n 9 || touch overlap; sleep 0.2'
     finish = """if [ "$claim" -ge 20 ]; then echo proved; exit; fi
         printf 'route\\nstep %s\\nstep %s\\nend\\n' $((claim * 2)) $((claim * 2 + 1))"""
-    commands = [
-        command("work storm --as fast", f"{start}; [ $((claim % 2)) = 0 ] || exit; {finish}"),
-        command("work storm --as slow", f"{start}; {finish}"),
+    solvers = [
+        ("fast", f"{begin}; [ $((claim % 2)) = 0 ] || exit; {finish}"),
+        ("slow", f"{begin}; {finish}"),
     ]
-    quiet = {"stdout": subprocess.DEVNULL, "stderr": subprocess.DEVNULL}
-    crew = [subprocess.Popen(each, **quiet) for each in commands * 3]
-    try:
-        chooser = random.Random(1)
-        changes = ["enlist storm fast --attempts 0", "enlist storm fast", "retry storm --as fast"]
-        for _ in range(60):
-            time.sleep(0.05)
-            check(chooser.choice(changes))
+    crew = [start(f"work storm --as {name}", script) for name, script in solvers * 3]
+    chooser = random.Random(1)
+    changes = ["enlist storm fast --attempts 0", "enlist storm fast", "retry storm --as fast"]
+    for _ in range(60):
+        time.sleep(0.05)
+        check(chooser.choice(changes))
 
-        assert [worker.wait(60) for worker in crew] == [0] * len(crew)
-    finally:
-        for worker in crew:
-            worker.kill()
-            worker.wait()
-
+    assert [worker.wait(60) for worker in crew] == [0] * len(crew)
     assert not os.path.exists("overlap")
-    with open("storm/journal") as journal:
-        events = [json.loads(line.split(" ", 1)[1]) for line in journal][1:]
+    events = events_in("storm")
     assert sum(each["event"] == "proposed" for each in events) == 39  # Each was answered once.
     assert all(each["solver"] == "fast" for each in events if each["event"] == "failed")
 
 
-for name, test in list(globals().items()):
-    if name.startswith("test_"):
-        test()
+run_tests(globals())
