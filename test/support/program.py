@@ -1,7 +1,10 @@
 """Runs the built program, and a script's tests."""
+import concurrent.futures
+import itertools
 import os
 import signal
 import subprocess
+import time
 
 STOPS = [signal.SIGTERM, signal.SIGINT, signal.SIGHUP]  # Each of these tells a worker to stop.
 
@@ -36,6 +39,31 @@ def start(arguments, script=None, log=subprocess.DEVNULL):
     process = subprocess.Popen(_command(arguments, script), stdout=subprocess.DEVNULL, stderr=log)
     _started.append(process)
     return process
+
+
+def wait_until(condition):
+    deadline = time.monotonic() + 30
+    while not condition():
+        assert time.monotonic() < deadline, "it never happened"
+        time.sleep(0.02)
+
+
+def wait_for_file(path):
+    wait_until(lambda: os.path.exists(path))
+
+
+def try_all(test, *choices):
+    """Calls `test` with a new folder and each combination of the choices, several at a time."""
+    def try_one(number, case):
+        folder = f"{test.__name__}{number}"
+        check(f"init {folder} T --attempts 1")
+        try:
+            test(folder, *case)
+        except AssertionError as error:
+            raise AssertionError(f"{case}: {error}") from error
+
+    with concurrent.futures.ThreadPoolExecutor(8) as pool:
+        list(pool.map(try_one, itertools.count(), itertools.product(*choices)))
 
 
 def run_tests(names):
