@@ -12,7 +12,7 @@ from support.journals import events_in
 from support.program import STOPS, check, report, run, run_tests, try_all, wait_for_file, wait_until
 from support.reports import PROVED, PROVED_FROM_A, RUNNING, SPLIT, UNTRIED, blocked
 from support.solvers import (
-    AFTER_EXIT, LIMIT, ROUTE, is_held, kill_parent, note_pids, report_after, start_worker,
+    AFTER_EXIT, LIMIT, ROUTE, check_solver, is_held, kill_parent, note_pids, start_worker,
     stubborn_helper, wait_for_solver_to_exit,
 )
 
@@ -31,34 +31,6 @@ def test_a_dead_worker_takes_its_solver_along_and_costs_no_attempt():
         assert report("dead") == UNTRIED
 
 
-def test_a_solver_that_outlives_its_worker_keeps_its_claim():
-    check("init orphan T --attempts 1")
-    helper = f"{note_pids('orphan')}; timeout 50 flock -s gate true"
-    with open("gate", "w") as gate:
-        fcntl.flock(gate, fcntl.LOCK_EX)
-        first = start_worker("orphan", f"({helper}) & wait")
-        kill_parent("orphan", first)
-
-        second = start_worker("orphan", "touch second.started; echo proved")
-        time.sleep(0.5)
-        assert report("orphan") == RUNNING
-        assert not os.path.exists("second.started")
-
-    assert second.wait(30) == 0
-
-
-def test_a_helper_without_descriptor_3_keeps_its_claim():
-    check("init bare T --attempts 1")
-    helper = "(echo start >> bare.log; sleep 1; echo end >> bare.log) 3>&-"
-    script = f"{note_pids('bare')}; {helper} & wait; echo proved"
-    first = start_worker("bare", script)
-    wait_for_file("bare.log")
-    kill_parent("bare", first)
-    assert start_worker("bare", script).wait(30) == 0
-    with open("bare.log") as log:
-        assert log.read().split() == ["start", "end", "start", "end"]
-
-
 def test_needless_work_is_stopped_with_all_that_it_started():
     check("init race T")
     check("route race T slow")
@@ -69,7 +41,7 @@ def test_needless_work_is_stopped_with_all_that_it_started():
     assert slow.wait(30) == 0 and not is_held("slow.held")
 
 
-def test_an_answer_counts_if_the_solver_leaves_a_process_behind():
+def test_a_worker_with_no_time_limit_does_not_wait_for_a_helper_to_end():
     check("init behind T --attempts 1")
     assert start_worker("behind", "sleep 50 & echo proved").wait(30) == 0
 
@@ -87,15 +59,6 @@ def test_a_helper_does_not_make_a_solver_late():
     script = """read -r _ c; sleep 30 &
         if [ "$c" = T ]; then printf 'route split\\nstep A\\nend\\n'; else echo proved at once; fi"""
     check(work, 0, "Proved: T\n\n1. A\n   Directly: at once\n2. T\n   From 1: split\n", script)
-
-
-def test_stopping_a_worker_keeps_the_proof_of_a_solver_that_left_a_helper():
-    check("init kept T")
-    worker = start_worker("kept", f"{note_pids('kept')}; sleep 30 >/dev/null & echo proved")
-    wait_for_solver_to_exit("kept")
-    worker.terminate()
-    assert worker.wait(30) == -signal.SIGTERM
-    assert report("kept") == PROVED
 
 
 HELPERS = [
@@ -121,13 +84,11 @@ ENDINGS = [
 def test_a_solver_that_has_exited_is_judged_alike_whatever_it_left_running():
     def limited(folder, helper, ending):
         script, expected, _ = ending
-        shown = report_after(folder, f"{helper} {script}")
-        assert shown == expected, shown
+        check_solver(folder, f"{helper} {script}", expected)
 
     def stopped(folder, helper_and_stop, ending):
         (helper, stop), (script, _, expected) = helper_and_stop, ending
-        shown = report_after(folder, f"{helper} {script}", stop)
-        assert shown == expected, shown
+        assert check_solver(folder, f"{helper} {script}", expected, stop) == -stop
 
     try_all(limited, ["", *HELPERS], ENDINGS)
     # The last ending is a failure at once, and so isn't there to be stopped.
@@ -197,6 +158,7 @@ def test_no_solver_starts_beside_a_helper_whichever_of_our_processes_are_killed(
             shown = report(folder)
             assert "[running]" in shown or not is_held(f"{folder}.held"), shown
             if victims == "both":
+                assert shown == RUNNING, shown
                 assert start_worker(folder, successor, options=["--no-wait"]).wait(30) == 3
 
         # Only a solver that's killed while its worker lives has failed.
@@ -245,16 +207,11 @@ def test_a_late_solver_has_failed_though_its_claim_stops_being_needed_as_it_clea
     assert any(event.get("reason") == "it took over 900ms" for event in events_in("tardy"))
 
 
-def test_a_helper_that_prints_a_stray_line_does_not_spoil_a_proof():
-    check("init stray T --attempts 1")
-    assert report_after("stray", "(sleep 0.5; echo server idle) & echo proved") == PROVED
-
-
 def test_nothing_that_a_helper_prints_later_spoils_a_proof_or_a_route():
     def spoiled(folder, ending, afterword, stop):
         script, finished, stopped = ending
-        shown = report_after(folder, f"({AFTER_EXIT}; {afterword}) & {script}", stop)
-        assert shown == (stopped if stop else finished), shown
+        expected = stopped if stop else finished
+        check_solver(folder, f"({AFTER_EXIT}; {afterword}) & {script}", expected, stop)
 
     endings = [
         ("echo proved", PROVED, PROVED),
@@ -263,6 +220,7 @@ def test_nothing_that_a_helper_prints_later_spoils_a_proof_or_a_route():
     ]
     afterwords = [
         "yes",
+        "echo server idle",
         "echo gave-up",
         "cat /dev/zero",
         "printf 'route\\nstep B\\n'; sleep 30",
@@ -274,8 +232,7 @@ def test_nothing_that_a_helper_prints_later_spoils_a_proof_or_a_route():
 def test_a_helper_that_is_cut_off_gives_its_complete_routes_and_no_part_of_another():
     def cut_off(folder, case):
         printed, expected = case
-        shown = report_after(folder, f"({AFTER_EXIT}; printf '{printed}'; sleep 30) &")
-        assert shown == expected, shown
+        check_solver(folder, f"({AFTER_EXIT}; printf '{printed}'; sleep 30) &", expected)
 
     unended = blocked("it left a route without an end")
     try_all(cut_off, [
@@ -288,8 +245,7 @@ def test_a_helper_that_is_cut_off_gives_its_complete_routes_and_no_part_of_anoth
 def test_a_proved_counts_before_a_route_and_never_inside_one_whoever_prints_it():
     def placed(folder, case):
         script, expected = case
-        shown = report_after(folder, script)
-        assert shown == expected, shown
+        check_solver(folder, script, expected)
 
     wrapped = "printf 'route\\nstep the bound that was\\nproved in Lemma 2\\nend\\n'"
     refused = blocked("it gave more than one answer")
@@ -305,7 +261,7 @@ def test_a_proved_counts_before_a_route_and_never_inside_one_whoever_prints_it()
 def test_a_solver_answers_for_its_own_unended_route_if_no_helper_has_its_output():
     check("init own T --attempts 1")
     script = f"sleep 30 >/dev/null & sleep 0.3; {ROUTE}; echo route"
-    assert report_after("own", script) == blocked("it left a route without an end")
+    check_solver("own", script, blocked("it left a route without an end"))
 
 
 def test_a_solver_that_babbles_without_end_is_stopped():

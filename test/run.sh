@@ -15,9 +15,3 @@ code=0
 "$PROGRAM" work composite --solver "$solver" > blockers 2> log || code=$?
 [ "$code" = 1 ]
 grep -qF 'it gave up: 7 divides it' blockers
-
-"$PROGRAM" init zero '0 is prime' --attempts 1
-code=0
-"$PROGRAM" work zero --solver "$solver" > blockers 2> log || code=$?
-[ "$code" = 1 ]
-grep -qF "it gave up: it isn't" blockers

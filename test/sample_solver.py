@@ -18,14 +18,17 @@ def is_true(claim):
     return sum(n % k == 0 for k in range(1, n + 1)) == 2
 
 
-def routes_for(claim):
-    """A direct proof is a route with no steps."""
+def answer_to(claim):
     sys.stdin = io.StringIO(f"claim {claim}\nattempt 1\n")
     with contextlib.redirect_stdout(io.StringIO()) as output:
         exec(SOLVER, {})
+    return output.getvalue()
 
+
+def routes_for(claim):
+    """A direct proof is a route with no steps."""
     routes = []
-    for line in output.getvalue().splitlines():
+    for line in answer_to(claim).splitlines():
         word, _, text = line.partition(" ")
         if word in ("proved", "route"):
             routes.append([])
@@ -45,4 +48,7 @@ def check(claim):
 
 
 for number in range(2000):
-    check(f"{number} is prime")
+    claim = f"{number} is prime"
+    check(claim)
+    if number < 100 and not is_true(claim):
+        assert answer_to(claim) == "gave-up it isn't\n", claim

@@ -19,15 +19,20 @@ def start_worker(folder, script, options=(), log=subprocess.DEVNULL):
     return start(["work", folder, *options], f"read -r _ claim; {script}", log)
 
 
-def report_after(folder, script, stop=None):
-    """Runs a worker whose solver does this for T. It has LIMIT, or else is sent `stop`."""
+def check_solver(folder, script, expected_report, stop=None):
+    """Runs a worker whose solver does this for T, and proves any step. Returns its exit status.
+
+    The worker has LIMIT, or else is sent `stop` once the solver has exited.
+    """
     script = f'[ "$claim" = T ] || exec echo proved; {note_pids(folder)}; {script}'
     worker = start_worker(folder, script, [] if stop else LIMIT)
     if stop:
         wait_for_solver_to_exit(folder)
         worker.send_signal(stop)
-    worker.wait(30)
-    return report(folder)
+    status = worker.wait(30)
+    shown = report(folder)
+    assert shown == expected_report, shown
+    return status
 
 
 def stubborn_helper(name, seconds=50, redirections=""):
