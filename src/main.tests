@@ -14,6 +14,22 @@ fn with_theorem(scene: fn()) {
   })
 }
 
+// As with_theorem, but with these options for init, and a solver that prints `answer(question)`.
+fn with_solver(answer: fn(Str) -> Text, options: Str, scene: fn()) {
+  scenarios.run(
+    main,
+    autostart: false,
+    other_programs: _ => {
+      io.write_stdout(answer(io.read_stdin().utf8_lossy())) catch _ { return 1 }
+      0
+    },
+    () => {
+      expect run_command("init w T {options}") == CommandResult {}
+      scene()
+    },
+  )
+}
+
 fn refusal(message: Str) -> CommandResult {
   CommandResult { exit_code: 2, stderr: "proofweb: {message}\n" }
 }
@@ -55,6 +71,74 @@ test "mistakes are refused, and change nothing" {
     }
 
     expect run_command("report w") == before
+  })
+}
+
+fn repeat_question(question: Str) -> Text { "proved given {question.words().list().join(" ")}" }
+
+test "a route back to the theorem is kept and shown to solvers, but makes no step needed" {
+  with_solver(question => repeat_question(question), "", () => {
+    expect run_command("route w T A B --note split") == CommandResult {}
+    failure = `a5e94144 {"event":"failed","goal":"B","reason":"it gave up","solver":"default"}`
+    write_file("w/journal", "{journal_text()}{failure}\n")
+    expect run_command("route w A X A")
+      == refusal("the route is circular, since its claim is one of its steps")
+    expect run_command("route w A T X --note backwards") == CommandResult {}
+    expect run_command("report w") == CommandResult {
+      exit_code: 3,
+      stdout: """
+        Open: T
+
+        1. [ready] A
+           A route is circular, by way of 3, "X": backwards
+        2. [ready] B
+           1 attempt failed, the last because it gave up
+        3. [waiting] T
+           A route needs 1, 2: split
+
+        """,
+    }
+
+    result = run_command("work w --solver solver")
+    expect result.exit_code == 0 and result.stdout == """
+      Proved: T
+
+      1. A
+         Directly: given claim A attempt 1 route step T step X end
+      2. B
+         Directly: given claim B attempt 2
+      3. T
+         From 1, 2: split
+
+      """
+  })
+}
+
+fn bad_route(question: Str) -> Text {
+  match question.lines()[0] {
+    "claim A" => "route\nstep X\nproved\nend\n"
+    "claim B" => "route\nstep X\nproved\n"
+    else => "route\nstep T\nend\n"
+  }
+}
+
+test "each kind of bad route fails its attempt for its own reason" {
+  with_solver(question => bad_route(question), "--attempts 1", () => {
+    for step in ["A", "B"] { expect run_command("route w T {step}") == CommandResult {} }
+    result = run_command("work w --solver solver")
+    expect result.exit_code == 1 and result.stdout == """
+      Blocked: T
+
+      1. [stuck] A
+         1 attempt failed, the last because it gave more than one answer
+      2. [stuck] B
+         1 attempt failed, the last because it left a route without an end
+      3. [stuck] T
+         1 attempt failed, the last because its routes were circular or already blocked
+         A route is blocked by 1
+         A route is blocked by 2
+
+      """
   })
 }
 
@@ -261,5 +345,36 @@ test "every command names a bad end, acts as it would without it, and drops it o
     expect not (is_dropped and command == "report w")
     expect read_file("w/journal.dropped-1") == if is_dropped { some(tail) } else { none }
     expect result.stderr.contains("w/journal.dropped-1") == is_dropped
+  })
+}
+
+test "a bad line stops a command if a good one follows it" {
+  with_theorem(() => {
+    expect run_command("route w T tpyo") == CommandResult {}
+    write_file("w/journal", journal_text().replace("tpyo", "typo") + proof_line)
+    expect run_command("report w")
+      == refusal("line 2 of the journal is damaged, or is from a newer version")
+  })
+}
+
+test "a second bad end is kept beside the first, and the command goes on" {
+  with_solver(_ => "gave-up too hard", "--attempts 1 --solvers fast,slow", () => {
+    for name in ["fast", "slow"] {
+      _ = run_command("work w --as {name} --no-wait --solver solver")
+    }
+
+    write_file("w/journal.dropped-1", "first scrap\n")
+    write_file("w/journal", journal_text() + "second scrap")
+    result = run_command("retry w --as fast")
+    expect result.exit_code == 0 and result.stdout == ""
+    expect result.stderr.contains("journal.dropped-2")
+
+    failure = "1 attempt failed, the last because it gave up: too hard\n"
+    result_of_work = run_command("work w --as fast --solver solver")
+    expect result_of_work.exit_code == 1 and result_of_work.stderr.starts_with("T: trying\n")
+    expect result_of_work.stdout
+      == "Blocked: T\n\n1. [stuck] T\n   fast: {failure}   slow: {failure}"
+    expect read_file("w/journal.dropped-1") == "first scrap\n"
+    expect read_file("w/journal.dropped-2") == "second scrap"
   })
 }

@@ -50,6 +50,21 @@ test mistake_in {
   "route\nstep A\nroute"       => :unended_route
 }
 
+test "an answer inside a route spoils it, and the lines around that decide which mistake it is" {
+  word = each("proved", "gave-up")
+  (output, mistake) = each(
+    ("route\nstep A\n{word}\nend", Mistake.two_answers),
+    ("route\n{word}\nstep A\nend", :two_answers),
+    ("route\nstep A\n{word}\n{word}", :two_answers),
+    ("route\nstep A\nend\nroute\n{word}", :two_answers),
+    ("route\n{word}\nend", :empty_route),
+    ("route\nstep A\n{word}", :unended_route),
+    ("route\nstep A\n{word}\nroute", :unended_route),
+    ("route\n{word}\nidle", :unknown_word),
+  )
+  expect mistake_in(output) == mistake
+}
+
 test "output that's cut short never gives part of a route" {
   :routes(whole) = read(two_routes) else panic("it has routes")
   for size in 0..two_routes.size {
