@@ -1,9 +1,14 @@
 // A worker holds a goal by an flock on a file in locks/. The kernel releases that however the
-// worker ends, so there are no leases to expire and nothing to clean up. The files are never
-// removed, since two workers could then lock different files of the same name.
+// worker ends, so there are no leases to expire. The files are never removed, since two workers
+// could then lock different files of the same name.
 //
-// A file also holds the trail of its last attempt, unless that's known to have left nothing
-// running. While the trail is live, the goal is held even without the flock.
+// An attempt's processes may outlive the flock, so the file also keeps their trail, and the goal is
+// held for as long as that's live. This module has a trail's whole life:
+// - `begin_trail` saves a new token before the solver starts.
+// - `add_solver_to_trail` saves it again with the solver's process group.
+// - `end_trail` clears it away, if the attempt has left nothing running.
+// - Otherwise it stays until the next attempt's replaces it, and whoever wants the goal follows it
+//   first, by `has_live_trail`.
 import io
 import json
 import ./trail { Trail }
@@ -36,10 +41,35 @@ pub fn held(folder: Path, goals: [Size]) -> List<Size> {
   })
 }
 
-// This isn't synced, since a power cut leaves no process to follow.
-pub fn Lock.keep_trail(self, trail: Trail) { @file.write_at(0, json.encode(trail)) }
+pub fn Lock.begin_trail(self) -> Trail {
+  claim if succeeds { Lock.keep_trail(trail: result) returned _ }
 
-pub fn Lock.forget_trail(self) { @file.resize(0) }
+  trail = Trail.new()
+  @forget_trail()
+  @keep_trail(trail)
+  trail
+}
+
+pub fn Lock.add_solver_to_trail(self, edit trail: Trail, pid: Int) {
+  trail.set_solver(pid)
+  @keep_trail(trail)
+}
+
+// What's known of a solver's helpers once its parent has ended.
+pub type Helpers =
+  | gone      // They all ended by themselves.
+  | in_doubt  // The parent may have had to kill some, and may not have managed to.
+  | orphaned  // The parent may have been killed before it could end them.
+
+pub fn Lock.end_trail(self, trail: Trail, helpers: Helpers) {
+  if helpers is :orphaned { trail.kill_survivors() }
+  if helpers is :gone or not trail.is_live() { @forget_trail() }
+}
+
+// This isn't synced, since a power cut leaves no process to follow.
+fn Lock.keep_trail(self, trail: Trail) { @file.write_at(0, json.encode(trail)) }
+
+fn Lock.forget_trail(self) { @file.resize(0) }
 
 // A trail can only be unreadable if its solver was never started, or the power has failed since.
 fn has_live_trail(file: io.File) -> Bool {

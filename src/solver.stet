@@ -1,10 +1,11 @@
-// Runs the user's solver once.
+// Runs the user's solver once. exec starts it below a second process of ours, its *parent*, which
+// ends the solver's helpers when the solver exits or the worker dies.
 import cli
 import exec
 import net
 import tasks
 import unix { Machine, ProcessControl }
-import ./locks { Lock }
+import ./locks { Helpers, Lock }
 import ./proof_web { SolverName }
 import ./protocol { Answer, Reader, Sequel }
 import ./trail { Trail }
@@ -36,6 +37,8 @@ const outsider_time = 200ms
 const final_ticks = 10
 const chunk_bytes = 64 << 10
 
+// The caller's lock holds the goal through every stage. Each one's comment says what else does, if
+// the worker is killed then.
 pub fn Solver.run(self, question: Str, lock: Lock) -> Outcome {
   // With a copy of the lock, the goal stays locked until the solver and all that it started are
   // gone, even if the worker is killed.
@@ -46,7 +49,7 @@ pub fn Solver.run(self, question: Str, lock: Lock) -> Outcome {
   }
 
   // If the solver's parent is killed too, the trail holds the goal in the lock's place.
-  claim before exec.start(_, _) { Lock.keep_trail returned _ }
+  claim before exec.start(_, _) { Lock.begin_trail returned _ }
 
   claim if result is :answered(_) { watch returned result }
 
@@ -55,19 +58,51 @@ pub fn Solver.run(self, question: Str, lock: Lock) -> Outcome {
     Exec.has_ended returned true or exec.stop called
   }
 
-  lock_copy = match Exec.from_file(lock.file.handle, 0) {
-    :ok(descriptor) => descriptor
-    :failed(e) => return :cannot_run("{e}")
-  }
+  // Start it. From here on, the goal is held by any process with the lock's copy or the token.
+  var started = @start(lock) catch reason { return reason.outcome() }
 
-  var trail = Trail.new()
-  {
-    lock.forget_trail()
-    lock.keep_trail(trail)
-  } catch e {
+  // Note its process group, whose members then hold the goal too. It has no question until then.
+  pid = Exec.pid(started.child)
+  tasks.uncanceled(forever, () => lock.add_solver_to_trail(edit started.trail, pid)) catch e {
+    started.stop(0s)
     return :cannot_run("{e}")
   }
 
+  // Ask it, and wait for the outcome. The same processes hold the goal.
+  (outcome, is_asked) = started.ask(question, @time_limit)
+
+  // Stop it if it's still running. With time to clean up, it could act on half a question.
+  if not Exec.has_ended(started.child) {
+    started.stop(if is_asked { grace } else { 0s })
+  }
+
+  // Clear up. Whatever survives holds the goal as before, so a failure needn't cost the outcome.
+  tasks.uncanceled(forever, () => started.clear_up(lock)) catch e {
+    Log.line("couldn't clear up after the solver: {e}")
+  }
+
+  outcome
+}
+
+// A solver that has been started.
+type Started { child: exec.Child, input: net.ConnId, output: net.ConnId, trail: Trail }
+
+type NotStarted = canceled | failed(reason: LogLine)
+
+fn NotStarted.outcome(self) -> Outcome {
+  match self {
+    :canceled => :interrupted
+    :failed(reason) => :cannot_run(reason)
+  }
+}
+
+fn Solver.start(self, lock: Lock) -> Started {
+  lock_copy = match Exec.from_file(lock.file.handle, 0) {
+    :ok(descriptor) => descriptor
+    :failed(e) => fail NotStarted.failed("{e}")
+  }
+
+  trail = lock.begin_trail() catch e { fail NotStarted.failed("{e}") }
   options = exec.Start {
     input: :pipe,
     output: :pipe,
@@ -79,31 +114,28 @@ pub fn Solver.run(self, question: Str, lock: Lock) -> Outcome {
   }
 
   child = match exec.start(exec.any_program(@program.setting(), @arguments), options) {
-    :started(started) => started
-    :not_runnable => return :cannot_run("it isn't a program")
-    :failed(e) => return if tasks.is_canceled() { :interrupted } else { :cannot_run("{e}") }
+    :started(running) => running
+    :not_runnable => fail NotStarted.failed("it isn't a program")
+    :failed(_) if tasks.is_canceled() => fail NotStarted.canceled
+    :failed(e) => fail NotStarted.failed("{e}")
   }
 
   // So it can be waited for more than once, and counts as stopped only if it used the terminal.
   Exec.defer_reaping(child, true)
   input = Exec.stream(child, :input) else panic("the input is a pipe")
   output = Exec.stream(child, :output) else panic("the output is a pipe")
+  Started { child, input, output, trail }
+}
 
-  tasks.uncanceled(forever, () => {
-    trail.set_solver(Exec.pid(child))
-    lock.keep_trail(trail)
-  }) catch e {
-    stop(child, output, 0s)
-    return :cannot_run("{e}")
-  }
-
+// Returns the outcome, and whether all of the question was sent.
+fn Started.ask(self, question: Str, time_limit: Duration) -> (Outcome, Bool) {
   var is_asked = false
   outcome = tasks.cancel_when_with(
     edit is_asked,
-    () => watch(child, output, @time_limit) catch mistake { :broke(mistake.description) },
+    () => watch(@child, @output, time_limit) catch mistake { :broke(mistake.description) },
     (edit is_sent) => {
-      if Net.write(input, question) is :sent | :closed {
-        Net.close(input)
+      if Net.write(@input, question) is :sent | :closed {
+        Net.close(@input)
         is_sent = true
       }
 
@@ -113,40 +145,30 @@ pub fn Solver.run(self, question: Str, lock: Lock) -> Outcome {
 
   // Canceled work isn't a failure, so only its progress counts.
   is_excused = tasks.is_canceled() and outcome is :broke(_) | :answered(:gave_up(_))
-
-  // With time to clean up, a solver could act on half a question.
-  if not Exec.has_ended(child) {
-    stop(child, output, if is_asked { grace } else { 0s })
-  }
-
-  // If this fails, the goal's next taker follows the trail, so it needn't cost the outcome.
-  tasks.uncanceled(forever, () => clear_up(child, trail, lock)) catch e {
-    Log.line("couldn't clear up after the solver: {e}")
-  }
-
-  if is_excused { :interrupted } else { outcome }
-}
-
-// Ends what a solver's parent couldn't, and forgets a trail that leads nowhere.
-fn clear_up(child: exec.Child, trail: Trail, lock: Lock) {
-  if not Exec.has_ended(child) { return }
-  end = exec.wait_for_end(child)
-
-  // A parent that's killed takes the solver along, but not its helpers.
-  if end is :killed(9) { trail.kill_survivors() }
-
-  is_tidy = end is :exited(_) and not Exec.killed_leftovers(child)
-  if is_tidy or not trail.is_live() { lock.forget_trail() }
+  (if is_excused { :interrupted } else { outcome }, is_asked)
 }
 
 // What the solver prints as it cleans up is read, so that it doesn't block, and then dropped.
-fn stop(child: exec.Child, output: net.ConnId, cleanup_time: Duration) {
+fn Started.stop(self, cleanup_time: Duration) {
   tasks.uncanceled(forever, () => {
     tasks.cancel_when(
-      () => _ = exec.stop(child, :term, cleanup_time),
-      () => read_until_canceled(output, _ => {}),
+      () => _ = exec.stop(@child, :term, cleanup_time),
+      () => read_until_canceled(@output, _ => {}),
     )
   })
+}
+
+// A parent that hasn't ended may still have helpers, so the trail is then left as it is.
+fn Started.clear_up(self, lock: Lock) {
+  if not Exec.has_ended(@child) { return }
+  helpers: Helpers = match exec.wait_for_end(@child) {
+    // A parent that's killed takes the solver along, but not its helpers.
+    :killed(9) => :orphaned
+    :exited(_) if not Exec.killed_leftovers(@child) => :gone
+    else => :in_doubt
+  }
+
+  lock.end_trail(@trail, helpers)
 }
 
 // Follows a solver until it has exited and its helpers are gone, or until it has to be stopped.
