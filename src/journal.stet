@@ -1,9 +1,10 @@
 // The file in the shared folder that holds a web. Its first line gives the theorem and the first
-// solvers, and each later one is an event. A line is the CRC-32 of some JSON, a space, and that
-// JSON. Processes take turns by a lock on the file, and only add to it.
-import crc
+// solvers, and each later one is an event, all in JSON. A process changes the file only under its
+// lock, to add a line, to restore a lost final newline, or to move a *bad end* aside. That's any
+// bad lines that no good one follows, as a crash may leave.
 import io
 import json { Json }
+import ./journal_lines { Seen, cut_line, framed, has_good_line, unframed }
 import ./proof_web { Attempts, Event, SolverName, Statement, Web, default_solver }
 
 data Header { theorem: Statement, attempts: Attempts, solvers: List<SolverName> = [default_solver] }
@@ -22,14 +23,12 @@ pub Problem is Shown {
   }
 }
 
-// One process's view of the journal. `end` and `checksum` cover the lines that it has read, without
-// the last one's newline, which the file may lack.
+// One process's view of the journal.
 pub type Journal {
   folder: Path,
   pub readonly web: Web,
   pub readonly line_count: Int,
-  end: Size,
-  checksum: u32,
+  seen: Seen,
   bookmark: io.Bookmark? = none,
 }
 
@@ -55,13 +54,12 @@ pub fn open(folder: Path) -> Journal {
   contents = file.read_all()
   file.unlock()
 
-  (first, some(_)) = contents.cut('\n') else fail Problem.damaged(1)
+  (first, some(rest)) = contents.cut('\n') else fail Problem.damaged(1)
   payload = unframed(first) else fail Problem.damaged(1)
   header = json.decode_saved<Header>(payload) catch _ { fail Problem.damaged(1) }
-  end = first.size
   web = Web.new(header.theorem, header.attempts, header.solvers)
-  var journal = Journal { folder, web, line_count: 1, end, checksum: crc.crc32(0, contents[..end]) }
-  if not journal.replay(contents[end..]).is_empty() {
+  var journal = Journal { folder, web, line_count: 1, seen: Seen.new(first) }
+  if not journal.replay(rest).is_empty() {
     line = journal.line_count + 1
     Log.line("leaving out the journal's end from line {line}, which is damaged or unfinished")
   }
@@ -81,11 +79,11 @@ pub fn sync(folder: Path) {
   io.sync_parent(path_in(folder))
 }
 
-// Reads what other processes have recorded.
+// Catches up with what other processes have recorded. Unlike `open`, this moves a bad end aside.
 pub fn Journal.refresh(edit self) {
   claim @counts_changes_since(old self)
 
-  @bookmark = @take_turn().into_bookmark()
+  @bookmark = @lock_and_catch_up().into_bookmark()
 }
 
 // Whoever has worked something out from the web can tell by the line count whether it still holds.
@@ -97,8 +95,8 @@ pub spec fn Journal.counts_changes_since(self, before: Journal) -> Bool {
 // Returns once the event is on the disk. If this fails, the web may be ahead of the file, so stop.
 pub fn Journal.record(edit self, event: Event) {
   claim before io.Appender.add(_, _) {
-    Journal.take_turn returned _
-      and after Journal.take_turn(_) returned _ { io.File.sync returned _ }
+    Journal.lock_and_catch_up returned _
+      and after Journal.lock_and_catch_up(_) returned _ { io.File.sync returned _ }
   }
 
   claim if succeeds { old @line_count < @line_count }
@@ -107,7 +105,7 @@ pub fn Journal.record(edit self, event: Event) {
     after io.Appender.add(_, _) returned _ { io.Appender.sync returned _ }
   }
 
-  var log = @take_turn()
+  var log = @lock_and_catch_up()
   @web.apply(event)
 
   // A writer that was killed may not have synced its line. Without this, a power cut could tear
@@ -115,7 +113,7 @@ pub fn Journal.record(edit self, event: Event) {
   log.file.sync()
 
   // A lost newline is synced by itself, so that a power cut can't join a torn line to a good one.
-  if log.size == @end {
+  if @seen.lacks_newline_in(log) {
     log.add("\n")
     log.sync()
   }
@@ -127,85 +125,54 @@ pub fn Journal.record(edit self, event: Event) {
   @bookmark = log.into_bookmark()
 }
 
-// Locks the journal until the result is dropped, and catches up with it.
-fn Journal.take_turn(edit self) -> io.Appender {
+// The journal stays locked until the result is dropped, and has just the lines that have been read.
+fn Journal.lock_and_catch_up(edit self) -> io.Appender {
   claim @counts_changes_since(old self)
   claim before io.Appender.cut_to(_, _) { io.save_new returned _ }
 
-  // Opening it would make an empty one.
-  if not io.exists(path_in(@folder)) { fail Problem.replaced }
-
-  var log = io.open_appender(path_in(@folder), @bookmark.take())
-  if log.change is :other {
-    known = log.file.read_exact(0, @end) else fail Problem.replaced
-    if crc.crc32(0, known) != @checksum { fail Problem.replaced }
-  }
-
-  unread = log.file.read_exact(@end, log.size - @end) else fail Problem.replaced
+  var log = @lock()
+  unread = @seen.unread_in(log) else fail Problem.replaced
   bad_end = @replay(unread)
-  if not bad_end.is_empty() {
-    kept = keep_in(@folder, bad_end)
-    Log.line("moving the journal's end from line {@line_count + 1} to {kept}")
-    log.cut_to(log.size - bad_end.size)
-  }
-
+  if not bad_end.is_empty() { @move_aside(bad_end, edit log) }
   log
 }
 
-// Saves these bytes under a name that nothing has yet, and returns it.
-fn keep_in(folder: Path, bytes: [u8]) -> Path {
-  var number = 1
-  while io.exists("{folder}/journal.dropped-{number}") { number += 1 }
-  kept: Path = "{folder}/journal.dropped-{number}"
-  io.save_new(kept, bytes)
-  kept
+fn Journal.lock(edit self) -> io.Appender {
+  // Opening it would make an empty one.
+  if not io.exists(path_in(@folder)) { fail Problem.replaced }
+  io.open_appender(path_in(@folder), @bookmark.take())
 }
 
-// Applies what follows `end`, apart from any bad lines that come last, which it returns.
-fn Journal.replay(edit self, unread: [u8]) -> List<u8> {
+// Applies these lines, apart from any bad end, which it returns.
+fn Journal.replay(edit self, lines: [u8]) -> List<u8> {
   claim @counts_changes_since(old self)
 
-  var rest = unread
-  while rest.strip_prefix("\n") is some(lines) {
+  var unread = lines
+  loop {
     damage = Problem.damaged(@line_count + 1)
-    line = first_line(lines)
+    (line, rest) = cut_line(unread)
     payload = unframed(line) else {
-      if lines.split('\n').any(later => unframed(later) is not none) { fail damage }
-      return lines
+      if has_good_line(unread) { fail damage }
+      return unread
     }
 
     @web.apply(json.decode_saved<Event>(payload)) catch _ { fail damage }
     @advance(line)
-    rest = lines[line.size..]
+    unread = rest
   }
-
-  // Anything else has been added to a line since that was read.
-  if not (rest.is_empty() or rest == torn_newline.bytes) { fail Problem.replaced }
-  rest
 }
 
-// What a power cut can leave of a newline that was being restored. Its line still has to count,
-// since it may have been reported.
-const torn_newline = "\0"
-
-fn first_line(lines: [u8]) -> [u8] {
-  if lines.cut('\n') is (line, some(_)) { return line }
-  lines.strip_suffix(torn_newline) else lines
-}
-
-// Moves past the newline that's at `end`, and then this line.
 fn Journal.advance(edit self, line: [u8]) {
   @line_count += 1
-  @end += 1 + line.size
-  @checksum = crc.crc32(crc.crc32(@checksum, "\n"), line)
+  @seen.add(line)
 }
 
-fn framed(payload: Str) -> Text { "{digest(payload.bytes)} {payload}\n" }
-
-// Returns none if the line's checksum is wrong.
-fn unframed(line: [u8]) -> [u8]? {
-  (stated, some(payload)) = line.cut(' ') else return none
-  if stated == digest(payload).bytes { payload } else { none }
+// Saves the bad end under a name that nothing has yet, and then cuts it off.
+fn Journal.move_aside(self, bad_end: [u8], edit log: io.Appender) {
+  var number = 1
+  while io.exists("{@folder}/journal.dropped-{number}") { number += 1 }
+  kept: Path = "{@folder}/journal.dropped-{number}"
+  io.save_new(kept, bad_end)
+  Log.line("moving the journal's end from line {@line_count + 1} to {kept}")
+  log.cut_to(log.size - bad_end.size)
 }
-
-fn digest(payload: [u8]) -> Text { Int(crc.crc32(0, payload)).hex(8) }

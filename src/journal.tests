@@ -1,4 +1,5 @@
 import system { FakeDisk, FakeLog }
+import ./journal_lines { framed }
 import ./sketches { failure, route }
 
 with Fs, Disk, FileInfo, FileControl = FakeDisk.new(), Log = FakeLog.new()
@@ -31,7 +32,7 @@ test "an event about an unknown goal isn't written" {
   expect open("w").line_count == 2
 }
 
-test "an unfinished end is ignored, and the next writer drops it" {
+test "an unfinished end is left out, and the next result takes its place" {
   var journal = started()
   whole = framed(json.encode(route("A", [])))
   tail = each(whole[..20], whole[..whole.size - 2], "\0\0\0" + whole[3..], "x\ny\n")
