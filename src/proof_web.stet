@@ -53,11 +53,14 @@ pub Event is Json {
 }
 
 // Goals and routes are never removed, so they're known by their positions.
+// A goal's `routes` are those that aren't withdrawn, in the order that they were given.
 pub data Goal { statement: Statement, routes: List<Size> = [], failures: List<Failure> = [] }
 pub data Failure { solver: SolverName, reason: Text }
 pub const theorem = 0
 
-// A route that's withdrawn keeps its position, but its goal no longer lists it.
+// A route that's withdrawn keeps its position, and `is_withdrawn` is the truth about whether it is.
+// `Goal.routes`, `Web.route_ids` and `Web.withdrawals` are indexes that each save a search of all
+// the routes. Web's claims keep them in step with it.
 pub data Route {
   goal: Size,
   steps: List<Size>,
@@ -85,11 +88,11 @@ pub type Web {
   pub readonly allowances: List<Allowance>,
   pub readonly goals: List<Goal>,
   pub readonly routes: List<Route> = [],
-  // The routes that have been withdrawn, in that order.
-  pub readonly withdrawals: List<Size> = [],
   ids: Map<Text, Size>,
-  // The routes that aren't withdrawn.
+  // The routes that aren't withdrawn, to find one by its steps when it's given or taken back.
   route_ids: Map<RouteKey, Size> = Map(),
+  // The routes that are withdrawn, oldest withdrawal first, to find those since a Mark.
+  withdrawals: List<Size> = [],
 }
   claim @goals.size > theorem
   claim every statement, goal in @ids { goal < @goals.size and @goals[goal].statement == statement }
@@ -111,6 +114,8 @@ pub type Web {
   claim every id, route in @routes {
     route.is_withdrawn or any _, found in @route_ids { found == id }
   }
+  claim every id in @withdrawals { id < @routes.size and @routes[id].is_withdrawn }
+  claim every id, route in @routes { not route.is_withdrawn or @withdrawals.has(id) }
 
 spec fn is_key_of(key: RouteKey, route: Route) -> Bool {
   key.0 == route.goal
@@ -223,6 +228,16 @@ pub fn Web.turn(self, goal: Size) -> Str? {
 
 pub fn Web.has_attempts_left(self, goal: Size) -> Bool { @turn(goal) is not none }
 
+// A point in a web's history, from which to ask what has been withdrawn since.
+pub type Mark { withdrawal_count: Size }
+
+pub fn Web.mark(self) -> Mark { Mark { withdrawal_count: @withdrawals.size } }
+
+// Whether a route that has this step has been withdrawn since the mark was made.
+pub fn Web.has_withdrawal_with_step(self, step: Size, since: Mark) -> Bool {
+  @withdrawals[since.withdrawal_count..].any(id => @routes[id].steps.has(step))
+}
+
 // A route that assumes its own goal can never be of use, whatever else is proved.
 pub fn Proposal.assumes(self, statement: Str) -> Bool { @steps.any(step => step == statement) }
 
@@ -236,10 +251,6 @@ spec fn is_route_of(goals: [Goal], route: Route, goal: Str, steps: [Statement]) 
     and every statement in steps {
       any step in route.steps { step < goals.size and goals[step].statement == statement }
     }
-}
-
-spec fn is_as_proposed(goals: [Goal], route: Route, goal: Str, proposal: Proposal) -> Bool {
-  is_route_of(goals, route, goal, proposal.steps)
 }
 
 // The route that was named is withdrawn, and every other is just as it was.
@@ -294,14 +305,14 @@ pub fn Web.apply(edit self, event: Event) {
   // Each route that's added was proposed, and each that was proposed is there.
   claim every id in (old @routes).size..@routes.size {
     event is :proposed(proposed) and any proposal in proposed.routes {
-      is_as_proposed(@goals, @routes[id], proposed.goal, proposal)
+      is_route_of(@goals, @routes[id], proposed.goal, proposal.steps)
     }
   }
 
   claim if succeeds and event is :proposed(proposed) {
     every proposal in proposed.routes {
       proposal.steps.has(proposed.goal)
-        or any route in @routes { is_as_proposed(@goals, route, proposed.goal, proposal) }
+        or any route in @routes { is_route_of(@goals, route, proposed.goal, proposal.steps) }
     }
   }
 
@@ -334,12 +345,14 @@ pub fn Web.apply(edit self, event: Event) {
       for at, proposal in proposed.routes {
         invariant only_adds_goals(old @goals, @goals) and (old @routes).is_prefix_of(@routes)
         invariant every id in (old @routes).size..@routes.size {
-          any done in proposed.routes { is_as_proposed(@goals, @routes[id], proposed.goal, done) }
+          any done in proposed.routes {
+            is_route_of(@goals, @routes[id], proposed.goal, done.steps)
+          }
         }
 
         invariant every done in proposed.routes[..at] {
           done.steps.has(proposed.goal)
-            or any route in @routes { is_as_proposed(@goals, route, proposed.goal, done) }
+            or any route in @routes { is_route_of(@goals, route, proposed.goal, done.steps) }
         }
 
         if not proposal.assumes(proposed.goal) { @add_route(goal, proposal, proposed.solver) }
@@ -404,12 +417,12 @@ fn Web.add_route(edit self, goal: Size, proposal: Proposal, solver: SolverName?)
   require goal < @goals.size
   claim (old @routes).is_prefix_of(@routes) and only_adds_goals(old @goals, @goals)
   claim every id in (old @routes).size..@routes.size {
-    is_as_proposed(@goals, @routes[id], @goals[goal].statement, proposal)
+    is_route_of(@goals, @routes[id], @goals[goal].statement, proposal.steps)
       and @routes[id].solver == solver
   }
 
   claim any route in @routes {
-    is_as_proposed(@goals, route, @goals[goal].statement, proposal)
+    is_route_of(@goals, route, @goals[goal].statement, proposal.steps)
   }
 
   var steps = Set<Size>()
@@ -428,10 +441,10 @@ fn Web.add_route(edit self, goal: Size, proposal: Proposal, solver: SolverName?)
   route = Route { goal, steps: steps.keys(), note: proposal.note, solver }
   key = route_key(goal, route.steps)
   prove has_same_steps(route.steps, key.1)
-  prove is_as_proposed(@goals, route, @goals[goal].statement, proposal)
+  prove is_route_of(@goals, route, @goals[goal].statement, proposal.steps)
   prove every known in @routes {
     if not known.is_withdrawn and known.goal == goal and has_same_steps(known.steps, key.1) {
-      is_as_proposed(@goals, known, @goals[goal].statement, proposal)
+      is_route_of(@goals, known, @goals[goal].statement, proposal.steps)
     }
   }
 
@@ -440,7 +453,7 @@ fn Web.add_route(edit self, goal: Size, proposal: Proposal, solver: SolverName?)
   @route_ids[key] = @routes.size
   @goals[goal].routes.push(@routes.size)
   @routes.push(route)
-  prove is_as_proposed(@goals, @routes[@routes.size - 1], @goals[goal].statement, proposal)
+  prove is_route_of(@goals, @routes[@routes.size - 1], @goals[goal].statement, proposal.steps)
 }
 
 fn Web.find_or_add(edit self, statement: Statement) -> Size {

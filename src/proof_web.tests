@@ -126,7 +126,17 @@ test "a withdrawn route's steps keep their proofs, routes and failures" {
   expect after.goals[theorem].failures == before.goals[theorem].failures
 }
 
-// The ticket's rule on a plain list, from which a withdrawn route is simply deleted.
+test "a mark tells the withdrawals that came after it from those before" {
+  var web = sketch("T < A, T < B, T < C, -T < A")
+  mark = web.mark()
+  web.apply(withdrawal("T", ["B"]))
+  expect names(
+    web,
+    sketches.all_goals(web).filter(goal => web.has_withdrawal_with_step(goal, mark)),
+  ) == "B"
+}
+
+// A model of the routes as a plain list, from which a withdrawn route is simply deleted.
 data Given { goal: Statement, steps: Set<Statement>, note: Text }
 
 type Step = b | c

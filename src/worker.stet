@@ -8,7 +8,7 @@ import ./derivation { goal_could_help }
 import ./journal { Journal }
 import ./locks { Lock }
 import ./needs { Needs, is_verdict_on }
-import ./proof_web { Event, Failed, Proposal, Proposed, SolverName }
+import ./proof_web { Event, Failed, Mark, Proposal, Proposed, SolverName }
 import ./protocol
 import ./solver { Outcome, Solver }
 
@@ -170,7 +170,7 @@ fn Worker.attempt(edit self, solver: Solver, lock: Lock) {
 
   @say("trying", lock.goal)
   question = protocol.question(@journal.web, lock.goal, @name)
-  withdrawals_seen = @journal.web.withdrawals.size
+  start = @journal.web.mark()
 
   // Whichever of the two ends first cancels the other.
   var outcome = Outcome.interrupted
@@ -182,7 +182,7 @@ fn Worker.attempt(edit self, solver: Solver, lock: Lock) {
 
   // An answer that has come is worth keeping, even if the worker has just been told to stop.
   failure = tasks.uncanceled(forever, () => @conclude(lock.goal, outcome))
-  if failure is some(reason) { @count_failure(lock.goal, reason, withdrawals_seen) }
+  if failure is some(reason) { @count_failure(lock.goal, reason, start) }
 }
 
 spec fn was_canceled() -> Bool {
@@ -252,21 +252,7 @@ fn Worker.record_routes(edit self, goal: Size, routes: [Proposal]) {
   @journal.record(:proposed(proposed))
 }
 
-// Whether the goal is a step of a route that was withdrawn after the first `seen` withdrawals, and
-// no open route needs it.
-fn Worker.was_called_off(edit self, goal: Size, seen: Size) -> Bool {
-  proved require @can_catch_up()
-  claim @can_catch_up()
-  claim if succeeds and result { not goal_could_help(@journal.web, goal) }
-
-  @journal.refresh()
-  web = @journal.web
-  if not web.withdrawals[seen..].any(id => web.routes[id].steps.has(goal)) { return false }
-  @catch_up()
-  not @needs.is_needed[goal]
-}
-
-fn Worker.count_failure(edit self, goal: Size, reason: Str, withdrawals_seen: Size) {
+fn Worker.count_failure(edit self, goal: Size, reason: Str, attempt_start: Mark) {
   proved require @can_catch_up()
   claim if succeeds { @can_catch_up() }
   claim before Journal.record(_, _) { last Worker.was_called_off(goal: goal) returned false }
@@ -277,23 +263,47 @@ fn Worker.count_failure(edit self, goal: Size, reason: Str, withdrawals_seen: Si
   }
 
   failed = Failed { goal: @journal.web.goals[goal].statement, reason, solver: @name }
-  if not outlives_solver() {
-    @say("interrupted", goal)
-    return
+  match @excuse_or_announce(goal, reason, attempt_start) {
+    some(:shutdown) => @say("interrupted", goal)
+    some(:called_off) => @say("no longer needed", goal)
+    some(:broken_log(error)) => fail CannotLog { reason: error }
+    none => tasks.uncanceled(forever, () => @journal.record(:failed(failed)))
   }
+}
 
-  // The solver may have ended before it could be stopped.
-  if tasks.uncanceled(forever, () => @was_called_off(goal, withdrawals_seen)) {
-    @say("no longer needed", goal)
-    return
-  }
+// The reasons for not counting a solver's failure. An attempt that was canceled while it ran, or
+// whose solver couldn't run, has an Outcome of its own and doesn't come this far.
+type Excuse =
+  // The worker has been told to stop too, so the solver may have failed because it was.
+  | shutdown
+  // A withdrawal made the attempt needless, but the solver ended before it could be stopped.
+  | called_off
+  // The solver shares the worker's log, so this may be why it failed, and the next one would.
+  | broken_log(system.FsError)
 
-  // The solver shares this log. If that's broken, it may be why this one failed, and the rest
-  // would.
+// If there's no excuse, the failure has been logged, since only that shows that the log works.
+fn Worker.excuse_or_announce(edit self, goal: Size, reason: Str, attempt_start: Mark) -> Excuse? {
+  proved require @can_catch_up()
+  claim @can_catch_up()
+
+  if not outlives_solver() { return :shutdown }
+  if tasks.uncanceled(forever, () => @was_called_off(goal, attempt_start)) { return :called_off }
   line = @log_line("failed, because {reason}", goal).unquoted()
-  if Stderr.write("{line}\n") is :failed(e) { fail CannotLog { reason: e } }
+  if Stderr.write("{line}\n") is :failed(error) { return :broken_log(error) }
+  none
+}
 
-  tasks.uncanceled(forever, () => @journal.record(:failed(failed)))
+// Whether the goal is a step of a route that was withdrawn during the attempt, and no open route
+// needs it.
+fn Worker.was_called_off(edit self, goal: Size, attempt_start: Mark) -> Bool {
+  proved require @can_catch_up()
+  claim @can_catch_up()
+  claim if succeeds and result { not goal_could_help(@journal.web, goal) }
+
+  @journal.refresh()
+  if not @journal.web.has_withdrawal_with_step(goal, attempt_start) { return false }
+  @catch_up()
+  not @needs.is_needed[goal]
 }
 
 fn Worker.say_whose_turn(edit self) {
