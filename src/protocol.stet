@@ -34,11 +34,15 @@ pub table Mistake | description: Str {
 // Reads an answer as it arrives, so that a solver that prints something else can be stopped.
 pub type Reader {
   answer: Answer? = none,
-  route: Proposal? = none,
+  route: UnendedRoute? = none,
   partial_line: List<u8> = [],
   bytes_left: Size = max_answer_bytes,
 }
   claim if @answer is some(answer) { has_no_empty_route(answer) }
+
+// A `proved` or `gave-up` inside a route is no answer, and spoils the route. That isn't a mistake
+// at once, since it's a second answer if the route's `end` comes, and an unended route if not.
+type UnendedRoute { proposal: Proposal, is_spoiled: Bool = false }
 
 // The web would take one for a direct proof.
 spec fn has_no_empty_route(answer: Answer) -> Bool {
@@ -73,29 +77,42 @@ fn Reader.read_line(edit self, line: [u8]) {
   text = (after else []).trim()
   match word.utf8_lossy() {
     "" => {}
-    "proved" if @route is none => @conclude(:proved(text.utf8_lossy()))
-    // Inside a route, `proved` proves nothing, and spoils the route just as `gave-up` does.
-    "proved" | "gave-up" => @conclude(:gave_up(text.utf8_lossy()))
+    "proved" | "gave-up" if @route is not none => @spoil_route()
+    "proved" => @conclude(:proved(text.utf8_lossy()))
+    "gave-up" => @conclude(:gave_up(text.utf8_lossy()))
     "route" => {
       if @route is not none { fail Mistake.unended_route }
-      @route = Proposal { steps: [], note: text.utf8_lossy() }
+      @route = UnendedRoute { proposal: Proposal { steps: [], note: text.utf8_lossy() } }
     }
     "step" => {
       edit route = @route else fail Mistake.outside_route
       step = text.utf8() else fail Mistake.bad_step
-      route.steps.push(Statement.of(step) else fail Mistake.bad_step)
+      route.proposal.steps.push(Statement.of(step) else fail Mistake.bad_step)
     }
     "end" => {
       if not text.is_empty() { fail Mistake.unknown_word }
-      route = @route.take() else fail Mistake.outside_route
-      if route.steps.is_empty() { fail Mistake.empty_route }
-      if edit @answer is some(:routes(routes)) {
-        routes.push(route)
-      } else {
-        @conclude(:routes([route]))
-      }
+      @end_route()
     }
     else => fail Mistake.unknown_word
+  }
+}
+
+fn Reader.spoil_route(edit self) {
+  edit route = @route else panic("a route has begun")
+
+  // After another answer, it's a second one however the route ends.
+  if @answer is not none or route.is_spoiled { fail Mistake.two_answers }
+  route.is_spoiled = true
+}
+
+fn Reader.end_route(edit self) {
+  UnendedRoute { proposal, is_spoiled } = @route.take() else fail Mistake.outside_route
+  if proposal.steps.is_empty() { fail Mistake.empty_route }
+  if is_spoiled { fail Mistake.two_answers }
+  if edit @answer is some(:routes(routes)) {
+    routes.push(proposal)
+  } else {
+    @conclude(:routes([proposal]))
   }
 }
 
