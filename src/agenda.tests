@@ -164,7 +164,7 @@ test "the agenda agrees with a plain model after withdrawals" (seed: Int) {
   for size in [5, 10, 20] { check_agenda(sketches.pruned(seed, size)) }
 }
 
-// The ticket's rule: a goal's turn belongs to the first listed solver that has attempts left on it.
+// A goal's turn belongs to the first listed solver that has attempts left on it.
 fn plain_turn(web: Web, goal: Size) -> Text {
   with_attempts = web.allowances.filter(each => {
     web.goals[goal].failures.filter(failure => failure.solver == each.solver).size < each.attempts

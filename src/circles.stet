@@ -99,7 +99,7 @@ fn Circles.has(self, web: Web, id: Size) -> Bool {
     limit *= 4
     reached = @search(web, route, limit)
     usable = reached.keys().filter(goal => not @dominators.dominates(goal, route.goal))
-    cleared = @clear(web, usable, route.goal)
+    cleared = @cleared_among(web, usable, route.goal)
     if route.steps.all(step => cleared.has(step)) { return false }
     if reached.size >= limit { continue }
 
@@ -148,7 +148,7 @@ fn Circles.live_steps(self, web: Web, goal: Size) -> List<Size> {
 }
 
 // Returns those of the usable goals that are clear, or follow from those that are.
-fn Circles.clear(self, web: Web, usable: [Size], goal: Size) -> Set<Size> {
+fn Circles.cleared_among(self, web: Web, usable: [Size], goal: Size) -> Set<Size> {
   proved require @is_dead.size == web.routes.size
   claim every step in usable {
     result.has(step) or (not @is_clear_of(step, goal) and @is_held_up(web, step, result))

@@ -5,13 +5,13 @@ import ./dominance { Dominance }
 import ./proof_web { Web }
 
 pub type Layers {
-  // When each goal was derived.
-  turns: List<Size>,
-  // When the first of each goal's dominators was.
+  // Each goal's place in the order of derivation.
+  ranks: List<Size>,
+  // The least rank among each goal's dominators.
   deadlines: List<Size>,
 }
 
-pub fn Layers.empty() -> Layers { Layers { turns: [], deadlines: [] } }
+pub fn Layers.empty() -> Layers { Layers { ranks: [], deadlines: [] } }
 
 pub fn Layers.of(web: Web, is_given: [Bool], dominators: Dominance) -> Layers {
   var users = List.filled(web.goals.size, List<Size>())
@@ -28,25 +28,25 @@ pub fn Layers.of(web: Web, is_given: [Bool], dominators: Dominance) -> Layers {
   }
 
   unreached = web.goals.size
-  var turns = List<Size>.filled(web.goals.size, unreached), turn: Size = 0
+  var ranks = List<Size>.filled(web.goals.size, unreached), rank: Size = 0
   var steps_left = web.routes.map(route => route.steps.size)
   while offers.pop((a, b) => a < b) is some((_, goal)) {
-    if turns[goal] != unreached { continue }
-    turns[goal] = turn
-    turn += 1
+    if ranks[goal] != unreached { continue }
+    ranks[goal] = rank
+    rank += 1
     for id in users[goal] {
       steps_left[id] -= 1
       next = web.routes[id].goal
-      if steps_left[id] == 0 and turns[next] == unreached {
+      if steps_left[id] == 0 and ranks[next] == unreached {
         offers.push((dominators.place(next) else 0, next), (a, b) => a < b)
       }
     }
   }
 
-  Layers { deadlines: dominators.least_above(turns), turns }
+  Layers { deadlines: dominators.least_above(ranks), ranks }
 }
 
 // If this is false, the step may still be able to.
 pub fn Layers.can_do_without(self, step: Size, goal: Size) -> Bool {
-  @turns.get(step) is some(turn) and @deadlines.get(goal) is some(deadline) and turn < deadline
+  @ranks.get(step) is some(rank) and @deadlines.get(goal) is some(deadline) and rank < deadline
 }

@@ -133,7 +133,7 @@ test "a solver is on time or late by its own speed, whenever its worker is suspe
 ) {
   (seconds, news) = each((1, "proved"), (60, "failed, because it took over 2s"))
   with_theorem(() => {
-    worker = start_in_turn(["--timeout 2s T,{seconds},proved"])[0]
+    worker = start_in_order(["--timeout 2s T,{seconds},proved"])[0]
     wait(100ms * suspend_after)
     for (signal, tenths) in [(unix.SignalKind.stop, suspend_for), (:cont, 25)] {
       if worker.exit_code() is none { worker.signal(signal) }
@@ -172,8 +172,8 @@ test "workers take different goals, and one with nothing to do waits for the res
   })
 }
 
-// Starts a worker for each set of rules in turn, so that they take the goals in a known order.
-fn start_in_turn(rule_sets: [Str]) -> List<HostProcess> {
+// Starts a worker for each set of rules, one by one, so that they take the goals in a known order.
+fn start_in_order(rule_sets: [Str]) -> List<HostProcess> {
   rule_sets.map(rules => {
     worker = start_worker(rules)
     wait(200ms)
@@ -184,7 +184,7 @@ fn start_in_turn(rule_sets: [Str]) -> List<HostProcess> {
 test "work stops when another route proves its goal, and the worker moves on" {
   with_theorem(() => {
     for route in ["T A B C", "A X", "A Y"] { expect run_command("route w {route}").exit_code == 0 }
-    workers = start_in_turn(["B,0,proved C,9,proved", "X,60,proved", "Y,1,proved"])
+    workers = start_in_order(["B,0,proved C,9,proved", "X,60,proved", "Y,1,proved"])
     wait(2s)
     expect workers[1].stderr() == "X: trying\nX: no longer needed\n"
     expect report().contains("[running] C")
@@ -195,7 +195,7 @@ test "work stops when another route proves its goal, and the worker moves on" {
 test "a shared step is worked on until its last open route ends, and that isn't a failure" {
   with_theorem(() => {
     for route in ["T S A", "T S B"] { expect run_command("route w {route}").exit_code == 0 }
-    workers = start_in_turn(["S,60,proved T,60,proved", "A,0,gave-up B,2,gave-up T,60,proved"])
+    workers = start_in_order(["S,60,proved T,60,proved", "A,0,gave-up B,2,gave-up T,60,proved"])
     wait(3s)
     expect report().contains("[stuck] A") and workers[0].stderr() == "S: trying\n"
     wait(2s + shutdown_time * 4)  // A and B each fail twice.
@@ -246,7 +246,7 @@ test "a dead worker's goal reopens, however often, without a failed attempt" {
 
 test "a waiting worker takes over from a dead one" {
   with_theorem(() => {
-    workers = start_in_turn(["T,60,gave-up", "T,0,proved"])
+    workers = start_in_order(["T,60,gave-up", "T,0,proved"])
     expect asked() == "T"
     workers[0].signal(:kill)
     expect workers[1].wait_for_exit(1s) == 0 and asked() == "T T"
@@ -298,10 +298,10 @@ test "whatever a solver's last words are, a worker that's stopped just then coun
   })
 }
 
-// Keeps the workers from their turns at the journal for as long as `scene` runs.
+// Keeps the workers from locking the journal for as long as `scene` runs.
 fn with_journal_held(scene: fn()) {
   main_host().run_function(() => {
-    _turn = io.lock("w/journal")
+    _lock = io.lock("w/journal")
     scene()
   })
 }
@@ -326,7 +326,7 @@ test "an answer that has come is kept, though its worker is stopped before it ca
 
 test "a goal stays locked until its answer is recorded" {
   with_theorem(() => {
-    workers = start_in_turn(["T,1,proved", "T,0,gave-up"])
+    workers = start_in_order(["T,1,proved", "T,0,gave-up"])
     with_journal_held(() => {
       wait(2s)
       expect locks.held("w", [0]) == [0]
@@ -386,7 +386,7 @@ test "workers prove the theorem just if their solver knows enough, though one is
   set_time_limit(120s)
   rules = Name.all.map(goal => rule_for(goal, known[Int(goal)])).join(" ")
   with_theorem(() => {
-    workers = start_in_turn([rules, rules, rules])
+    workers = start_in_order([rules, rules, rules])
     wait(300ms * kill_at)
     if workers[0].exit_code() is none { workers[0].signal(:kill) }
     for worker in workers[1..] {
@@ -447,14 +447,14 @@ test "a quick solver that gives up doesn't block a slow one, whichever starts fi
   (fast, slow) = ("--as fast", "--as slow T,9,proved")
   rule_sets = each([fast, slow], [slow, fast])
   with_folder(fast_and_slow, () => {
-    workers = start_in_turn(rule_sets)
+    workers = start_in_order(rule_sets)
     expect workers.all(worker => worker.wait_for_exit(15s) == 0) and asked() == "T T T"
   })
 }
 
 test "new steps begin with the first solver, whoever proposed them" {
   with_folder(fast_and_slow, () => {
-    workers = start_in_turn(["--as slow 'T,0,route A B' B,0,proved", "--as fast A,0,proved"])
+    workers = start_in_order(["--as slow 'T,0,route A B' B,0,proved", "--as fast A,0,proved"])
     expect workers.all(worker => worker.wait_for_exit(5s) == 0) and asked() == "T T T A B B B"
     expect report()
       == "Proved: T\n\n1. A\n   Directly, by fast\n2. B\n   Directly, by slow\n"
@@ -489,7 +489,7 @@ test "an attempt goes on when its turn is moved, and its result counts as usual"
     ("route T", "fast: 1 attempt failed, the last because its routes were circular"),
   )
   with_folder(fast_and_slow, () => {
-    _workers = start_in_turn(["--as fast 'T,3,{answer}'", "--as slow T,60,proved A,60,proved"])
+    _workers = start_in_order(["--as fast 'T,3,{answer}'", "--as slow T,60,proved A,60,proved"])
     expect run_command("enlist w fast --attempts 0") == CommandResult {}
     wait(2s)
     expect report() == "Open: T\n\n1. [running] T\n" and asked() == "T"
@@ -500,7 +500,7 @@ test "an attempt goes on when its turn is moved, and its result counts as usual"
 
 test "an attempt is canceled if enlist leaves its goal stuck, and that isn't a failure" {
   with_theorem(() => {
-    worker = start_in_turn(["T,60,proved"])[0]
+    worker = start_in_order(["T,60,proved"])[0]
     expect run_command("enlist w default --attempts 0") == CommandResult {}
     expect worker.wait_for_exit(5s) == 1 and worker.stdout() == "Blocked: T\n\n1. [stuck] T\n"
   })
@@ -509,7 +509,7 @@ test "an attempt is canceled if enlist leaves its goal stuck, and that isn't a f
 test "a retry gives the turn back, but not the goal while another solver has it" {
   retry = each("retry w", "retry w --as fast")
   with_folder(fast_and_slow, () => {
-    workers = start_in_turn(["--as fast", "--as slow T,5,proved"])
+    workers = start_in_order(["--as fast", "--as slow T,5,proved"])
     wait(1s)
     expect run_command(retry) == CommandResult {}
     expect report() == "Open: T\n\n1. [running] T\n"
@@ -520,7 +520,7 @@ test "a retry gives the turn back, but not the goal while another solver has it"
 
 test "a retry of one solver gives only that one more attempts" {
   with_folder(fast_and_slow, () => {
-    expect start_in_turn(["--as fast", "--as slow"]).all(worker => worker.wait_for_exit(5s) == 1)
+    expect start_in_order(["--as fast", "--as slow"]).all(worker => worker.wait_for_exit(5s) == 1)
     expect run_command("retry w --as slow") == CommandResult {}
     expect report()
       == "Open: T\n\n1. [ready for slow] T\n"
@@ -530,7 +530,7 @@ test "a retry of one solver gives only that one more attempts" {
 
 test "a worker waits for solvers that have no worker, and says whose turn it is just once" {
   with_folder("--solvers fast,mid,slow --attempts 1", () => {
-    slow = start_in_turn(["--as slow B,0,proved"])[0]
+    slow = start_in_order(["--as slow B,0,proved"])[0]
     expect run_command("route w T A B").exit_code == 0
     wait(5s)
     expect slow.stderr() == "every ready claim is for fast\n"
@@ -545,7 +545,7 @@ test "a worker waits for solvers that have no worker, and says whose turn it is 
 
 test "a worker says again whose turn it is after an attempt of its own" {
   with_folder(fast_and_slow, () => {
-    slow = start_in_turn(["--as slow 'T,0,route A'", "--as fast A,60,proved"])[0]
+    slow = start_in_order(["--as slow 'T,0,route A'", "--as fast A,60,proved"])[0]
     wait(5s)
     expect slow.stderr()
       == "every ready claim is for fast\nT: trying\nT: split\nevery ready claim is for fast\n"
@@ -576,7 +576,7 @@ test "with --no-wait, a worker does all that's its own, and then reports" {
 
 test "with --no-wait, a worker doesn't wait for a goal that's running" {
   with_theorem(() => {
-    _first = start_in_turn(["T,60,proved"])
+    _first = start_in_order(["T,60,proved"])
     expect work("--no-wait")
       == CommandResult { exit_code: 3, stdout: "Open: T\n\n1. [running] T\n" }
   })
@@ -589,7 +589,7 @@ test "with --no-wait, a worker doesn't take a report's look at a lock for anothe
       io.make_folders("w/locks")
       look = io.open_to_write("w/locks/0")
       look.lock(shared: true)
-      workers = start_in_turn(["--no-wait"])
+      workers = start_in_order(["--no-wait"])
       look.unlock()
     })
 
@@ -615,7 +615,7 @@ test "workers prove the theorem just if their solvers know enough between them" 
   fast_rules = "--as fast " + Name.all.map(goal => rule_for(goal, fast[Int(goal)])).join(" ")
   slow_rules = "--as slow " + Name.all.map(goal => rule_for(goal, slow[Int(goal)])).join(" ")
   with_folder("--solvers fast,slow --attempts 1", () => {
-    for worker in start_in_turn([slow_rules, fast_rules, fast_rules]) {
+    for worker in start_in_order([slow_rules, fast_rules, fast_rules]) {
       expect worker.wait_for_exit(120s) == if provable_goals.has(:t) { 0 } else { 1 }
     }
   })
@@ -628,7 +628,7 @@ fn withdraw(operands: Str) {
 test "withdrawing a route stops the work that only it needed, and that isn't a failure" {
   with_theorem(() => {
     for route in ["T S A B", "T S", "B C"] { expect run_command("route w {route}").exit_code == 0 }
-    workers = start_in_turn(["S,5,proved", "A,60,proved", "C,60,proved"])
+    workers = start_in_order(["S,5,proved", "A,60,proved", "C,60,proved"])
     withdraw("T A B S")
     wait(1s)
     expect workers.map(worker => worker.stderr())
@@ -643,7 +643,7 @@ test "withdrawing a route stops the work that only it needed, and that isn't a f
 test "a worker that's running takes up a goal whose proof is withdrawn" {
   with_theorem(() => {
     expect run_command("route w T A B").exit_code == 0
-    workers = start_in_turn(["'A,0,proved wrong' B,5,proved", "'A,0,proved right'"])
+    workers = start_in_order(["'A,0,proved wrong' B,5,proved", "'A,0,proved right'"])
     withdraw("A")
     expect workers.all(worker => worker.wait_for_exit(9s) == 0) and asked() == "A B A"
     expect workers.all(worker => worker.stdout().contains("1. A\n   Directly: right\n"))
@@ -655,7 +655,7 @@ test "a failure that comes after its route was withdrawn counts only if its goal
   answer = each("gave-up", "exit")
   with_theorem(() => {
     for steps in ["A", other_route] { expect run_command("route w T {steps}").exit_code == 0 }
-    worker = start_in_turn(["A,1,{answer} B,60,proved C,60,proved"])[0]
+    worker = start_in_order(["A,1,{answer} B,60,proved C,60,proved"])[0]
 
     // So the solver ends before its worker can stop it.
     worker.signal(:stop)
@@ -685,7 +685,7 @@ test "a failure isn't excused by the withdrawal of another route, or by one befo
     for route in ["T A B", "T C"] { expect run_command("route w {route}").exit_code == 0 }
     withdraw("T A B")
     expect run_command("route w T A B").exit_code == 0
-    workers = start_in_turn(["C,60,proved", "A,2,gave-up", "B,2,gave-up"])
+    workers = start_in_order(["C,60,proved", "A,2,gave-up", "B,2,gave-up"])
     withdraw("T C")
 
     // A's failure ends the route just before B's is counted.
