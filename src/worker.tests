@@ -1,4 +1,4 @@
-// These tests run real workers on a simulated machine, with a solver that follows a script.
+// These tests run real workers on a simulated machine, with the solver of scenes.tests.
 import exec
 import io
 import sim
@@ -6,61 +6,13 @@ import unix
 import server/scenarios {
   CommandResult, HostProcess, main_host, read_file, run_command, start_command, wait,
 }
-import ./main
+import ./scenes {
+  Knowledge, add_routes, asked, report, rule_for, start_in_order, start_worker, statement_of,
+  with_folder, with_theorem, work,
+}
 import ./sketches { Name }
 
 with scenarios
-
-// Each argument is a rule such as "T,2,route A B|route C": a goal, the seconds to think, and the
-// answer. It gives up on any other goal. It notes each goal in the file "asked".
-fn scripted_solver() -> u8 {
-  question = io.read_stdin().utf8_lossy()
-  goal = question.lines()[0].trim_prefix("claim ")
-  _lock = io.lock("solving-{goal}", 0s) catch io.Error { reason: :busy, .. } {
-    panic("two solvers have {goal} at once")
-  }
-
-  io.append_lines("asked", "{goal}\n")
-  rules = Env.args().map(argument => "{argument}".split(',').map(part => Text(part)))
-  [_, seconds, answer] = rules.first_where(rule => rule[0] == goal) else {
-    io.write_stdout("gave-up\n")
-    return 0
-  }
-
-  _ = tasks.sleep(Duration.from_seconds(seconds.to_int() else panic("a number of seconds")))
-  for part in answer.split('|') {
-    (word, rest) = part.cut(' ')
-    if word == "exit" { return 7 }
-    if word == "route" {
-      io.write_stdout(
-        "route\n" + (rest else "").words().map(step => "step {step}\n").join("") + "end\n"
-      )
-    } else {
-      io.write_stdout("{part}\n")
-    }
-  }
-
-  0
-}
-
-fn with_theorem(scene: fn()) { with_folder("--attempts 2", scene) }
-
-fn with_folder(options: Str, scene: fn()) {
-  scenarios.run(
-    main.main,
-    autostart: false,
-    other_programs: _ => scripted_solver() catch _ { 1 },
-    () => {
-      expect run_command("init w T {options}") == CommandResult {}
-      scene()
-    },
-  )
-}
-
-fn work(rules: Str) -> CommandResult { run_command("work w --solver solver {rules}") }
-fn start_worker(rules: Str) -> HostProcess { start_command("work w --solver solver {rules}") }
-fn asked() -> Text { (read_file("asked") else "").lines().join(" ") }
-fn report() -> Text { run_command("report w").stdout }
 
 test "a worker follows the most promising route to a proof" {
   with_theorem(() => {
@@ -172,18 +124,9 @@ test "workers take different goals, and one with nothing to do waits for the res
   })
 }
 
-// Starts a worker for each set of rules, one by one, so that they take the goals in a known order.
-fn start_in_order(rule_sets: [Str]) -> List<HostProcess> {
-  rule_sets.map(rules => {
-    worker = start_worker(rules)
-    wait(200ms)
-    worker
-  })
-}
-
 test "work stops when another route proves its goal, and the worker moves on" {
   with_theorem(() => {
-    for route in ["T A B C", "A X", "A Y"] { expect run_command("route w {route}").exit_code == 0 }
+    add_routes(["T A B C", "A X", "A Y"])
     workers = start_in_order(["B,0,proved C,9,proved", "X,60,proved", "Y,1,proved"])
     wait(2s)
     expect workers[1].stderr() == "X: trying\nX: no longer needed\n"
@@ -194,14 +137,14 @@ test "work stops when another route proves its goal, and the worker moves on" {
 
 test "a shared step is worked on until its last open route ends, and that isn't a failure" {
   with_theorem(() => {
-    for route in ["T S A", "T S B"] { expect run_command("route w {route}").exit_code == 0 }
+    add_routes(["T S A", "T S B"])
     workers = start_in_order(["S,60,proved T,60,proved", "A,0,gave-up B,2,gave-up T,60,proved"])
     wait(3s)
     expect report().contains("[stuck] A") and workers[0].stderr() == "S: trying\n"
     wait(2s + shutdown_time * 4)  // A and B each fail twice.
     expect workers[0].stderr().starts_with("S: trying\nS: no longer needed\n")
 
-    expect run_command("route w T S").exit_code == 0
+    add_routes(["T S"])
     expect report().contains("] S\n4. [running] T\n")
   })
 }
@@ -210,7 +153,7 @@ test "a solver carries on when its goal is given a route, since it's still neede
   with_theorem(() => {
     worker = start_worker("T,5,proved")
     wait(1s)
-    expect run_command("route w T A").exit_code == 0
+    add_routes(["T A"])
     wait(1s)
     expect report() == "Open: T\n\n1. [ready] A\n2. [running] T\n   A route needs 1\n"
     expect worker.wait_for_exit(5s) == 0 and worker.stderr() == "T: trying\nT: proved\n"
@@ -219,10 +162,10 @@ test "a solver carries on when its goal is given a route, since it's still neede
 
 test "a solver carries on when a more promising route turns up" {
   with_theorem(() => {
-    expect run_command("route w T A B").exit_code == 0
+    add_routes(["T A B"])
     worker = start_worker("A,5,proved C,0,proved")
     wait(1s)
-    expect run_command("route w T C").exit_code == 0
+    add_routes(["T C"])
     expect worker.wait_for_exit(5s) == 0
     expect worker.stderr()
       == "A: trying\nA: proved\nB: trying\nB: failed, because it gave up\n"
@@ -347,34 +290,9 @@ test "in whatever order workers run, they agree on the proof and repeat no work"
   })
 }
 
-// What a solver always says of one goal.
-type Knowledge = proof | nothing | one_route(Name, Name) | two_routes(Name, Name, Name)
-
-fn Knowledge.routes(self) -> List<List<Name>> {
-  match self {
-    :proof => [[]]
-    :nothing => []
-    :one_route(first, second) => [[first, second]]
-    :two_routes(only, first, second) => [[only], [first, second]]
-  }
-}
-
-fn Name.text(self) -> Text { @name.upper_ascii() }
-
 fn is_provable(known: [Knowledge], goal: Name, above: [Name] = []) -> Bool {
   not above.has(goal) and known[Int(goal)].routes()
     .any(steps => { steps.all(step => is_provable(known, step, above + [goal])) })
-}
-
-fn rule_for(goal: Name, knowledge: Knowledge) -> Text {
-  answer = match knowledge {
-    :proof => "proved"
-    :nothing => "gave-up"
-    else =>
-      knowledge.routes().map(steps => "route " + steps.map(step => step.text()).join(" ")).join("|")
-  }
-
-  "'{goal.text()},{1 + Int(goal) % 2},{answer}'"
 }
 
 type Tick = Int where 0 <= it < 12
@@ -397,7 +315,7 @@ test "workers prove the theorem just if their solver knows enough, though one is
     // Neither the death nor any canceled work has counted against a goal.
     failed = (read_file("w/journal") else "").lines().filter(line => line.contains(`"failed"`))
     for goal in Name.all.filter(goal => known[Int(goal)] is :proof) {
-      expect not failed.any(line => line.contains(`"goal":"` + goal.text()))
+      expect not failed.any(line => line.contains(`"goal":"` + statement_of(goal)))
     }
   })
 }
@@ -407,7 +325,7 @@ test "workers prove the theorem just if their solver knows enough, though one is
 fn failures_after(kinds: [sim.FaultKind]) -> List<Text> {
   // This solver has no files of its own, which a failing disk could make it fail on.
   Exec.register("solver", exec.Script { steps: [:read_to_end, :stdout("proved\n")] })
-  expect run_command("route w T A B").exit_code == 0
+  add_routes(["T A B"])
   log = simulate(only: kinds, () => work("")).stderr
   after = report()
   if log.contains("A: proved") { expect not after.contains("] A") }
@@ -531,7 +449,7 @@ test "a retry of one solver gives only that one more attempts" {
 test "a worker waits for solvers that have no worker, and says whose turn it is just once" {
   with_folder("--solvers fast,mid,slow --attempts 1", () => {
     slow = start_in_order(["--as slow B,0,proved"])[0]
-    expect run_command("route w T A B").exit_code == 0
+    add_routes(["T A B"])
     wait(5s)
     expect slow.stderr() == "every ready claim is for fast\n"
 
@@ -554,7 +472,7 @@ test "a worker says again whose turn it is after an attempt of its own" {
 
 test "a worker doesn't speak of other solvers while a ready goal is its own solver's" {
   with_folder(fast_and_slow, () => {
-    expect run_command("route w T A B").exit_code == 0
+    add_routes(["T A B"])
     _first = start_worker("--as fast A,0,gave-up B,60,proved")
     wait(2s)
     second = start_worker("--as fast")
@@ -627,14 +545,14 @@ fn withdraw(operands: Str) {
 
 test "withdrawing a route stops the work that only it needed, and that isn't a failure" {
   with_theorem(() => {
-    for route in ["T S A B", "T S", "B C"] { expect run_command("route w {route}").exit_code == 0 }
+    add_routes(["T S A B", "T S", "B C"])
     workers = start_in_order(["S,5,proved", "A,60,proved", "C,60,proved"])
     withdraw("T A B S")
     wait(1s)
     expect workers.map(worker => worker.stderr())
       == ["S: trying\n", "A: trying\nA: no longer needed\n", "C: trying\nC: no longer needed\n"]
 
-    expect run_command("route w T A C").exit_code == 0
+    add_routes(["T A C"])
     expect not report().contains("failed")
     expect workers.all(worker => worker.wait_for_exit(9s) == 0)
   })
@@ -642,7 +560,7 @@ test "withdrawing a route stops the work that only it needed, and that isn't a f
 
 test "a worker that's running takes up a goal whose proof is withdrawn" {
   with_theorem(() => {
-    expect run_command("route w T A B").exit_code == 0
+    add_routes(["T A B"])
     workers = start_in_order(["'A,0,proved wrong' B,5,proved", "'A,0,proved right'"])
     withdraw("A")
     expect workers.all(worker => worker.wait_for_exit(9s) == 0) and asked() == "A B A"
@@ -654,7 +572,7 @@ test "a failure that comes after its route was withdrawn counts only if its goal
   (other_route, is_counted) = each(("B", false), ("A B C", true))
   answer = each("gave-up", "exit")
   with_theorem(() => {
-    for steps in ["A", other_route] { expect run_command("route w T {steps}").exit_code == 0 }
+    add_routes(["T A", "T {other_route}"])
     worker = start_in_order(["A,1,{answer} B,60,proved C,60,proved"])[0]
 
     // So the solver ends before its worker can stop it.
@@ -663,7 +581,7 @@ test "a failure that comes after its route was withdrawn counts only if its goal
     wait(2s)
     worker.signal(:cont)
     wait(1s)
-    expect run_command("route w T A").exit_code == 0
+    add_routes(["T A"])
     expect report().contains("1 attempt failed") == is_counted
   })
 }
@@ -671,7 +589,7 @@ test "a failure that comes after its route was withdrawn counts only if its goal
 test "a failure isn't counted if its route is withdrawn while the claim still shows as running" {
   delay_ms = each(950, 1000, 1050, 1200)
   with_theorem(() => {
-    expect run_command("route w T A").exit_code == 0
+    add_routes(["T A"])
     worker = start_worker("A,1,gave-up T,0,proved")
     wait(1ms * delay_ms)
     withdraw("T A")
@@ -682,9 +600,9 @@ test "a failure isn't counted if its route is withdrawn while the claim still sh
 
 test "a failure isn't excused by the withdrawal of another route, or by one before the attempt" {
   with_folder("--attempts 1", () => {
-    for route in ["T A B", "T C"] { expect run_command("route w {route}").exit_code == 0 }
+    add_routes(["T A B", "T C"])
     withdraw("T A B")
-    expect run_command("route w T A B").exit_code == 0
+    add_routes(["T A B"])
     workers = start_in_order(["C,60,proved", "A,2,gave-up", "B,2,gave-up"])
     withdraw("T C")
 
