@@ -2,7 +2,9 @@
 // and its solver follows a script.
 import io
 import tasks
-import server/scenarios { CommandResult, HostProcess, read_file, run_command, start_command, wait }
+import server/scenarios {
+  CommandResult, HostProcess, main_host, read_file, run_command, start_command, wait,
+}
 import ./main
 import ./sketches { Name }
 
@@ -69,6 +71,14 @@ pub fn start_in_order(rule_sets: [Str]) -> List<HostProcess> {
 // Each is a goal and then its steps, as in "T A B".
 pub fn add_routes(routes: [Text]) {
   for operands in routes { expect run_command("route w {operands}") == CommandResult {} }
+}
+
+// Keeps the workers from locking the journal for as long as `scene` runs.
+pub fn with_journal_held(scene: fn()) {
+  main_host().run_function(() => {
+    _lock = io.lock("w/journal")
+    scene()
+  })
 }
 
 // What a solver always says of one goal.
