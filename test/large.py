@@ -1,5 +1,5 @@
 #!/usr/bin/env python3
-"""Gives the built program webs of 100,000 claims, in several shapes, and prints how long it takes."""
+"""Gives the built program webs of 100,000 claims, in several shapes, and times each command."""
 import time
 
 from support.journals import failure, make_folder, route, withdrawal

@@ -68,7 +68,7 @@ def try_all(test, *choices):
 
 def run_tests(names):
     """Runs each test_ function in a script's `globals()`."""
-    # Workers would inherit these if they were ignored, as they are in the background or under nohup.
+    # Workers would inherit these if they were ignored, as in the background or under nohup.
     for number in STOPS:
         signal.signal(number, signal.SIG_DFL)
 
